@@ -1,0 +1,63 @@
+// The woven trap, which holds back long words and lets the little ones through.
+import ./verse { Line, Word }
+
+// The most letters that fit through the weave: "miss" does, and "never" doesn't.
+const mesh = 4
+
+// A line of the small poem. The large line's punctuation doesn't come with it.
+pub data SmallLine { words: List<Text>, is_question: Bool }
+
+pub data Sifted { poem: List<SmallLine>, haul: List<Text> }
+
+spec fn letters(spelling: Str) -> Int {
+  spelling.bytes.count(byte => byte is 'a'..='z' | 'A'..='Z')
+}
+
+spec fn short_words(line: Line) -> [Text] {
+  line.words.filter(word => letters(word.spelling) <= 4).map(word => word.spelling)
+}
+
+spec fn long_words(line: Line) -> [Text] {
+  line.words.filter(word => letters(word.spelling) >= 5).map(word => word.spelling)
+}
+
+fn slips_through(word: Word) -> Bool {
+  claim result == (letters(word.spelling) <= 4)
+
+  word.spelling.bytes.count(byte => byte.is_letter()) <= mesh
+}
+
+fn let_through(line: Line) -> SmallLine {
+  claim result.words == short_words(line)
+
+  words = line.words.filter(word => slips_through(word)).map(word => word.spelling)
+  SmallLine { words, is_question: line.is_question() }
+}
+
+fn hold_back(line: Line) -> List<Text> {
+  claim result == long_words(line)
+
+  line.words.filter(word => not slips_through(word)).map(word => word.spelling)
+}
+
+pub fn sift(lines: [Line]) -> Sifted {
+  // Each small line is exactly the short words of its large line, in order.
+  claim result.poem.size == lines.size
+  claim every at in 0..lines.size { result.poem[at].words == short_words(lines[at]) }
+
+  // The haul is exactly the long words, in order.
+  claim result.haul == lines.flat_map(line => long_words(line))
+
+  // The trap neither loses a word nor makes one up.
+  claim result.poem.sum(line => line.words.size) + result.haul.size
+    == lines.sum(line => line.words.size)
+
+  Sifted {
+    poem: lines.map(line => let_through(line)),
+    haul: lines.flat_map(line => hold_back(line)),
+  }
+}
+
+pub fn SmallLine.text(self) -> Text {
+  verse.capitalized(@words.join(" ")) + if @is_question { "?" } else { "." }
+}

@@ -1,0 +1,20 @@
+fn downstream(written: Str) -> Text { sift([Line.parse(written)]).poem[0].text() }
+
+test "the spec's example" {
+  written = "I certainly never miss my miserable provincial mud"
+  expect downstream(written) == "I miss my mud."
+  expect sift([Line.parse(written)]).haul == ["certainly", "never", "miserable", "provincial"]
+}
+
+test "punctuation doesn't make a word long, and doesn't go downstream" {
+  expect downstream("I care, frankly; nothing matters!") == "I care."
+}
+
+test "a small line starts with a capital, and a question stays one" {
+  expect downstream("Frankly, will you wave banners?") == "Will you wave?"
+}
+
+test "a word that's caught twice is in the haul twice" {
+  expect sift([Line.parse("Never go"), Line.parse("never, never stay")]).haul
+    == ["Never", "never", "never"]
+}
