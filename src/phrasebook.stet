@@ -1,0 +1,24 @@
+// The rhyming couplets that farewells are made of, by theme. Each line is written to be read two
+// ways: whole, as a boast, and by its short words alone, as one honest sentence.
+import ./pattern { Pattern }
+
+pub type Theme = opening | parting
+pub data Couplet { first: Pattern, second: Pattern }
+
+const opening: Str = embed "couplets/opening.txt"
+const parting: Str = embed "couplets/parting.txt"
+
+// Reads pairs of lines that have a blank line between them.
+pub fn parse_couplets(written: Str) -> List<Couplet> {
+  written.split_text("\n\n").map(pair => {
+    [first, second] = pair.lines() else panic("a couplet doesn't have two lines")
+    Couplet { first: Pattern.parse(first), second: Pattern.parse(second) }
+  })
+}
+
+pub fn Theme.couplets(self) -> List<Couplet> {
+  parse_couplets(match self {
+    :opening => opening
+    :parting => parting
+  })
+}
