@@ -2,10 +2,12 @@
 // ways: whole, as a boast, and by its short words alone, as one honest sentence.
 import ./pattern { Pattern }
 
-pub type Theme = opening | parting
+pub type Theme = opening | home | sea | parting
 pub data Couplet { first: Pattern, second: Pattern }
 
 const opening: Str = embed "couplets/opening.txt"
+const home: Str = embed "couplets/home.txt"
+const sea: Str = embed "couplets/sea.txt"
 const parting: Str = embed "couplets/parting.txt"
 
 // Reads pairs of lines that have a blank line between them.
@@ -19,6 +21,8 @@ pub fn parse_couplets(written: Str) -> List<Couplet> {
 pub fn Theme.couplets(self) -> List<Couplet> {
   parse_couplets(match self {
     :opening => opening
+    :home => home
+    :sea => sea
     :parting => parting
   })
 }

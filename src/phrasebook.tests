@@ -5,11 +5,15 @@ import ./verse { Line, Word }
 // What each couplet should say downstream. No test can judge grammar, so every small line is
 // written out in these files, where a reader can.
 const opening_meanings: Str = embed "../test/meanings/opening.txt"
+const home_meanings: Str = embed "../test/meanings/home.txt"
+const sea_meanings: Str = embed "../test/meanings/sea.txt"
 const parting_meanings: Str = embed "../test/meanings/parting.txt"
 
 fn meanings(theme: Theme) -> List<Couplet> {
   parse_couplets(match theme {
     :opening => opening_meanings
+    :home => home_meanings
+    :sea => sea_meanings
     :parting => parting_meanings
   })
 }
