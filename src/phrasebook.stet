@@ -2,11 +2,12 @@
 // ways: whole, as a boast, and by its short words alone, as one honest sentence.
 import ./pattern { Pattern }
 
-pub type Theme = opening | home | sea | parting
+pub type Theme = opening | home | channel | sea | parting
 pub data Couplet { first: Pattern, second: Pattern }
 
 const opening: Str = embed "couplets/opening.txt"
 const home: Str = embed "couplets/home.txt"
+const channel: Str = embed "couplets/channel.txt"
 const sea: Str = embed "couplets/sea.txt"
 const parting: Str = embed "couplets/parting.txt"
 
@@ -22,6 +23,7 @@ pub fn Theme.couplets(self) -> List<Couplet> {
   parse_couplets(match self {
     :opening => opening
     :home => home
+    :channel => channel
     :sea => sea
     :parting => parting
   })

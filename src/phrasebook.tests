@@ -6,6 +6,7 @@ import ./verse { Line, Word }
 // written out in these files, where a reader can.
 const opening_meanings: Str = embed "../test/meanings/opening.txt"
 const home_meanings: Str = embed "../test/meanings/home.txt"
+const channel_meanings: Str = embed "../test/meanings/channel.txt"
 const sea_meanings: Str = embed "../test/meanings/sea.txt"
 const parting_meanings: Str = embed "../test/meanings/parting.txt"
 
@@ -13,6 +14,7 @@ fn meanings(theme: Theme) -> List<Couplet> {
   parse_couplets(match theme {
     :opening => opening_meanings
     :home => home_meanings
+    :channel => channel_meanings
     :sea => sea_meanings
     :parting => parting_meanings
   })
