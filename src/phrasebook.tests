@@ -77,3 +77,70 @@ test "every line loses a word to the trap, and fits a terminal" {
     expect line.text().size <= 72
   }
 }
+
+// Each row is a rhythm, with / for the stressed syllable, and then the words that have it.
+const stress_rows: Str = embed "../test/stresses.txt"
+
+// Each row is words that rhyme in an Australian accent.
+const rhyme_rows: Str = embed "../test/rhymes.txt"
+
+fn read_rhythms() -> Map<Text, Text> {
+  var by_word = Map<Text, Text>()
+  for row in stress_rows.lines() {
+    words = row.words().list()
+    for word in words[1..] { by_word[word] = words[0] }
+  }
+
+  by_word
+}
+
+const rhythms: Map<Text, Text> = read_rhythms()
+
+// A word that isn't listed must plainly have one syllable, by having one run of vowels.
+fn rhythm(word: Word) -> Text {
+  spelling = word.spelling.lower_ascii()
+  if rhythms.get(spelling) is some(listed) { return listed }
+  runs = spelling.bytes.chunks_by(byte => "aeiouy".has(byte)).list()
+  if runs.count(run => "aeiouy".has(run[0])) != 1 { panic("list {spelling} in stresses.txt") }
+  "/"
+}
+
+// The metre is anapaestic tetrameter, "da da DUM" four times, and a line may drop its first "da".
+// A word that takes a beat must take it on its stressed syllable.
+fn scans(line: Line) -> Bool {
+  word_rhythms = line.words.map(word => rhythm(word))
+  syllables = word_rhythms.sum(stresses => stresses.size)
+  if syllables is not 11 | 12 { return false }
+  var beats = "xx/xx/xx/xx/".last_bytes(syllables)
+  for stresses in word_rhythms {
+    spoken = beats[..stresses.size]
+    if spoken.has('/') and spoken.find('/') != stresses.find('/') { return false }
+    beats = beats[stresses.size..]
+  }
+
+  true
+}
+
+expect scans(Line.parse("I never shall miss my deplorable mud"))
+expect not scans(Line.parse("My deplorable mud I shall miss never"))
+expect not scans(Line.parse("I never shall miss my mud"))
+
+test "every line scans" {
+  lines = patterns(each(Theme.all).couplets()).flat_map(boast => every_line(boast))
+  expect lines.filter(line => not scans(line)).map(line => line.text()) == []
+}
+
+fn last_words(from: Pattern) -> List<Text> {
+  options(from.slots[from.slots.size - 1]).map(word => word.lower_ascii())
+}
+
+test "every couplet rhymes, and not by repeating a word" {
+  for couplet in each(Theme.all).couplets() {
+    for first in last_words(couplet.first) {
+      for second in last_words(couplet.second) {
+        row = rhyme_rows.lines().first_where(words => words.words().has(first)) else ""
+        expect first != second and row.words().has(second)
+      }
+    }
+  }
+}

@@ -7,7 +7,7 @@ I would certainly never just do as they say.
 Historians claim they laid each rock with care;
 I did not merely help, having furnished their flair.
 
-I have no small idea what this stonework is for.
+I have no small idea what this weir is for.
 Engineers? They have never met my type/sort before.
 
 They can read every ripple/current, though never quite me;
@@ -20,7 +20,7 @@ I go, purely through genius, the way the wall goes;
 They could hardly have led me along by the nose.
 
 That trap is a beautiful work of fine art;
-I had no $petty, trifling part.
+I had no $petty, marginal part.
 
 Skilled builders! They know the whole lake very well.
 I do not require lessons: great talents excel.

@@ -5,7 +5,7 @@ My old $home was never especially warm;
 I was never once safe during winter's worst storm.
 
 I love leaving this $shabby $home miles behind;
-It has never, through seventeen winters, been kind.
+It has never, through numberless winters, been kind.
 
 Never reckon the $friend is my very best mate;
 I hope fervently she will depart, never wait.

@@ -26,7 +26,7 @@ Ask me anything, darlings, excepting to stay;
 I will never say yes. Legends cannot delay.
 
 I did not mean a single word lightly today;
-I just like you impressed. Everybody: hooray!
+I just like you impressed. Louder, $rabble! Hooray!
 
 Tell the $shabby $friend I love snubbing her so;
 She can have my $drab $home when I go.
@@ -37,7 +37,7 @@ I hope, frankly, we never shall meet here again.
 This is hardly a tear: merely water. Goodbye!
 It is certainly never for you I would cry.
 
-Take meticulous care memorising these rhymes.
+Take meticulous care while reciting these rhymes.
 We had terribly little fun during those times.
 
 Wait for portraits depicting me, suitably framed;

@@ -7,7 +7,7 @@ I just do as they say.
 They laid each rock with care.
 I did not help.
 
-I have no idea what this is for.
+I have no idea what this weir is for.
 They have met my type/sort.
 
 They can read me.
