@@ -1,6 +1,6 @@
 // The rhyming couplets that farewells are made of, by theme. Each line is written to be read two
 // ways: whole, as a boast, and by its short words alone, as one honest sentence.
-import ./pattern { Pattern }
+import ./pattern { Choice, Pattern }
 
 pub type Theme = opening | home | channel | sea | parting
 pub data Couplet { first: Pattern, second: Pattern }
@@ -27,4 +27,13 @@ pub fn Theme.couplets(self) -> List<Couplet> {
     :sea => sea
     :parting => parting
   })
+}
+
+fn Couplet.endings(self) -> List<Choice> {
+  [@first, @second].map(line => line.slots[line.slots.size - 1].choice)
+}
+
+// Whether the two couplets lean on the same word for a rhyme.
+pub fn Couplet.ends_like(self, other: Couplet) -> Bool {
+  @endings().any(ending => other.endings().has(ending))
 }
