@@ -1,0 +1,89 @@
+// These tests run the real main on a simulated machine, and read only what it prints.
+import server/scenarios { becomes_true, run_command, start_command }
+
+fn with_program(scene: fn()) { scenarios.run(main, autostart: false, scene) }
+
+fn session(seed: Int, input: [u8]) -> Text {
+  run = run_command("--seed={seed}", input: input)
+  expect run.exit_code == 0 and run.stderr == ""
+  run.stdout
+}
+
+// Each eel has three indented paragraphs: its large poem, its small poem and the haul.
+fn indented(output: Str) -> List<Text> {
+  output.split_text("\n\n").filter(block => block.starts_with("    ")).map(block => copy block)
+}
+
+fn bare_words(text: Str) -> List<Text> {
+  text.words().map(word => word.trim_chars(ascii_set(",;:.!?")).lower_ascii())
+}
+
+test "what's printed downstream is the printed verse, sorted by length" (seed: Int) with scenarios {
+  with_program(() => {
+    [large, small, haul] = indented(session(seed, "Gerald\n\n")) else panic("a part is missing")
+    expect large.lines().size == small.lines().size
+    for at, line in large.lines() {
+      expect bare_words(small.lines()[at]) == bare_words(line).filter(word => word.size <= 4)
+    }
+
+    expect bare_words(haul) == bare_words(large).filter(word => word.size > 4)
+  })
+}
+
+test "an eel is the same in any run, whichever eels came first" (seed: Int) with scenarios {
+  with_program(() => {
+    alone = session(seed, "Maud\n\n")
+    expect session(seed, "Maud\n\n") == alone
+    expect indented(session(seed, "Gerald\n\n  maud \r\n\r\n"))[3..] == indented(alone)
+  })
+}
+
+test "a seed that was chosen at random is shown, and brings the eel back" with scenarios {
+  with_program(() => {
+    first = run_command("", input: "Maud\n\n").stdout
+    seed = first.cut_text("--seed ").1?.lines().first()?.to_int() else panic("no seed is shown")
+    expect session(seed, "Maud\n\n") == first
+  })
+}
+
+test "the small poem waits for Enter, and then the next eel clears its throat" with scenarios {
+  with_program(() => {
+    process = start_command("--seed 7")
+    expect becomes_true(1s, () => process.stdout().ends_with("Name it, or type quit.\n"))
+    process.type_text("Maud\n")
+    expect becomes_true(1s, () => process.stdout().ends_with("down the channel.\n"))
+    expect not becomes_true(1s, () => process.stdout().contains("What Maud meant"))
+    process.type_text("\n")
+    expect becomes_true(1s, () => process.stdout().contains("The next eel clears its throat."))
+    process.type_text("Quit\n")
+    expect process.wait_for_exit(1s) == 0
+  })
+}
+
+test "quitting or ending the input leaves the verse unsent" with scenarios {
+  with_program(() => {
+    expect indented(session(7, each("", "quit\nMaud\n\n"))).size == 0
+    expect indented(session(7, each("Maud", "Maud\nquit\n\n"))).size == 1
+  })
+}
+
+test "a blank name is asked for again" with scenarios {
+  with_program(() => {
+    output = session(7, "\n \t\nMaud\n\n")
+    expect output.count(narration.name_needed) == 2 and output.contains("What Maud meant:")
+  })
+}
+
+test "no input can stop the program or control the terminal" (input: List<u8>) with scenarios {
+  with_program(() => {
+    output = session(7, concat([[0x1b, 0xff], input]))
+    expect output.chars.all(char => char == '\n' or not char.is_unsafe_to_print())
+  })
+}
+
+test "a seed that isn't a whole number is refused" with scenarios {
+  with_program(() => {
+    run = run_command(each("--seed eel", "--seed 99999999999999999999"))
+    expect run.exit_code == 2 and run.stdout == "" and run.stderr.contains("--seed")
+  })
+}
