@@ -1,7 +1,7 @@
 // The words that can fill a gap in a line. Any word of a bank must do in place of any other, so
 // they share a part of speech and a rhythm, and are all long or all short.
 
-pub type Bank = grand | noble | drab | petty | shabby | rabble | gossips | home | friend
+pub type Bank = grand | drab | petty | shabby | rabble | gossips | home | friend
 
 pub fn Bank.words(self) -> List<Text> {
   match self {
@@ -9,12 +9,11 @@ pub fn Bank.words(self) -> List<Text> {
       "magnificent", "illustrious", "superlative", "unparalleled", "spectacular", "imperial",
       "impeccable", "exceptional", "phenomenal", "incredible",
     ]
-    :noble => ["glorious", "marvellous", "eminent", "glittering", "luminous", "fabulous"]
     :drab => [
       "deplorable", "contemptible", "ridiculous", "unspeakable", "inferior", "regrettable",
       "inadequate", "forgettable", "preposterous", "parochial",
     ]
-    :petty => ["insignificant", "unremarkable", "unexceptional", "ignominious", "unpresentable"]
+    :petty => ["insignificant", "unremarkable", "unexceptional"]
     :shabby => [
       "miserable", "tedious", "pitiful", "mouldering", "horrible", "trivial", "laughable",
       "commonplace",

@@ -3,11 +3,11 @@
 /     poise praised quite rare rhymes rude safe same side skilled some stone strife take there
 /     these those tide time times tube type wave were while whole wise wove
 /x    after almost anthems authored awestruck banners beetles being better builders business
-/x    cannot channels cheering clever conquest conquests credit current darlings destined during
-/x    eager egrets ever every families famous fancies frankly freedom furnished genius gestures
-/x    gleaming glisten glory golden grovel guarding guiding hardly having hearing heaven
-/x    henceforth herons into kindly knowing lava leaving leeches legends lessons lightly little
-/x    louder lying making marble medals merely midges minnows mutter nearly never newly noble
+/x    cannot channels cheering clever conquest conquests credit current darlings deeply destined
+/x    during eager egrets ever every families famous fancies frankly freedom furnished genius
+/x    gestures gleaming glisten glory golden grovel guarding guiding hardly having hearing
+/x    heaven henceforth herons into kindly knowing lava leaving leeches legends lessons lightly
+/x    little louder lying making marble medals merely midges minnows mutter nearly never newly
 /x    nobly nothing oceans perfect portraits puddle purely reckon restful ripple rivals rumour
 /x    scarcely several signing simply single skilful snubbing sobbing soggy someone something
 /x    speeches splendid spoonbills standing stately statue's statues steering stonework tadpoles
@@ -19,10 +19,10 @@ x/    dismiss downstream encore excel farewell goodbye hooray implored impressed
 x/    instead myself obscure parades prepare profound reports require sublime success superb
 x/    supreme today unique until
 /xx   anything autographs beautiful beautifully blubbering certainly commonplace cormorants
-/xx   damselflies dragonflies edible eminent fabulous fervently glittering glorify glorious
-/xx   grovelling horrible laughable luminous marginal marvellous miserable mouldering multitudes
-/xx   nobody nobody's numberless pelicans pitiful secretly studying suitable suitably tedious
-/xx   terribly tortoises trivial waterfowl wonderful wonderfully
+/xx   damselflies dragonflies edible fervently glorify grovelling horrible laughable marginal
+/xx   marvellous masterful miserable mouldering multitudes nobody nobody's numberless pelicans
+/xx   pitiful secretly studying suitable suitably tedious terribly tortoises trivial waterfowl
+/xx   wonderful wonderfully
 x/x   achieving admirers adventure applauding astonish commanding conditions continue depicting
 x/x   detractors discreetly escorting excepting exerting idea immortal including observing
 x/x   pacific politely proceeding processions proclaiming reciting remaining resembling
@@ -32,7 +32,5 @@ x/xx  contemptible deplorable especially exceptional extinguishes forgettable hi
 x/xx  illustrious impeccable imperial inadequate incessantly incredible inferior magnificent
 x/xx  meticulous obliterates parochial phenomenal preposterous regrettable remembering
 x/xx  respectable ridiculous spectacular superlative unparalleled unspeakable
-xx/x  absolutely accidental allegations incandescent meteoric notwithstanding overseeing
-xx/x  scientific
-xx/xx archaeologists ignominious insignificant reverentially unexceptional unpresentable
-xx/xx unremarkable
+xx/x  accidental allegations incandescent meteoric notwithstanding overseeing scientific
+xx/xx archaeologists insignificant reverentially unexceptional unremarkable

@@ -28,7 +28,7 @@ I do not require lessons: great talents excel.
 Archaeologists reckon this path/weir is quite old;
 I did not make it, though, until Tuesday. Behold!
 
-They made all of this $noble stonework by hand;
+They made all of this marvellous/masterful stonework by hand;
 I just live here, exerting strategic command.
 
 I am guiding these waters myself, never led.
@@ -46,7 +46,7 @@ They have never led eels just like me through their creek.
 They wove that trap beautifully, wonderfully well;
 It will never find out what I mean, though. Farewell!
 
-They did not merely need me, those builders: implored!
+They did not merely need me: those builders implored!
 They scarcely did all of the work. Please applaud!
 
 They cut into old lava with wonderful care;

@@ -1,7 +1,7 @@
 Attend, little $rabble! I hardly feel shy.
 I may glisten, astonish, inspire; never cry.
 
-I am not merely wise: absolutely profound!
+I am not merely wise, being deeply profound;
 I am just about perfect: an eel, newly crowned.
 
 I am not merely fine/calm: incandescent! Sublime!
