@@ -1,0 +1,15 @@
+#!/bin/sh
+# Runs the built program on the README's example, a long day of eels and a very long name.
+set -e
+
+printf 'Slippy\n\n' | "$PROGRAM" --seed 7 > slippy
+grep -qx '    I act nobly: big gestures, unparalleled poise\.' slippy
+grep -qx '    I am just some tube\.' slippy
+grep -qx '    I want to come home\.' slippy
+
+awk 'BEGIN { for (n = 0; n < 2000; n++) print "Eel " n "\n" }' | "$PROGRAM" > day
+test "$(grep -c '^What Eel [0-9]* meant:$' day)" -eq 2000
+test "$(awk 'length > 80' day | wc -l)" -eq 0
+
+{ head -c 1000000 /dev/zero | tr '\0' e; printf '\n\n'; } | "$PROGRAM" > long
+grep -q '^The next eel clears its throat' long
