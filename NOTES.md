@@ -13,3 +13,13 @@
 4. The large poem rhymes and scans.
 5. The same name and seed bring back the same eel, whichever eels came before it.
 6. The joke is on the eel. The families are skilled engineers, with no invented lore or language.
+
+## Other rules
+- A farewell is four couplets, and no two of its lines end on the same word.
+- The haul is one eel's long words, in lower case, with repeats. It doesn't add up over a session.
+- Names that differ only in capitals, spacing or how an accent was typed bring the same eel.
+- A name is never part of either poem, so the trap doesn't touch it.
+- A blank name is asked for again. No eel can be named "quit", in any capitals.
+- Any line but `quit` sends the verse. Quitting or ending the input there leaves it unsent.
+- Control characters and invalid UTF-8 in a name are shown as U+FFFD.
+- A seed is any 64-bit signed whole number. A bad option exits with 2, and unreadable input with 1.
