@@ -2,8 +2,30 @@
 import ./trap
 import ./verse { Line, Word }
 
-// What each couplet should say downstream. No test can judge grammar, so every small line is
-// written out in these files, where a reader can.
+// No test can judge grammar, or how the families are shown, so both poems are written out in files
+// where a reader can. Read a line aloud, with each of its choices, before you change it there.
+
+// What each couplet should say upstream. The banks are spelled out, since a new word has to suit
+// every line that it can land in.
+const opening_boasts: Str = embed "../test/boasts/opening.txt"
+const home_boasts: Str = embed "../test/boasts/home.txt"
+const channel_boasts: Str = embed "../test/boasts/channel.txt"
+const sea_boasts: Str = embed "../test/boasts/sea.txt"
+const parting_boasts: Str = embed "../test/boasts/parting.txt"
+
+fn proofread_boasts(theme: Theme) -> List<Text> {
+  written = match theme {
+    :opening => opening_boasts
+    :home => home_boasts
+    :channel => channel_boasts
+    :sea => sea_boasts
+    :parting => parting_boasts
+  }
+
+  written.lines().filter(line => not line.is_empty()).map(line => copy line)
+}
+
+// What each couplet should say downstream.
 const opening_meanings: Str = embed "../test/meanings/opening.txt"
 const home_meanings: Str = embed "../test/meanings/home.txt"
 const channel_meanings: Str = embed "../test/meanings/channel.txt"
@@ -39,6 +61,18 @@ fn every_line(from: Pattern) -> List<Line> {
 
 fn patterns(couplets: [Couplet]) -> List<Pattern> {
   couplets.flat_map(couplet => [couplet.first, couplet.second])
+}
+
+fn spelled_out(boast: Pattern) -> Text {
+  boast.slots.map(slot => options(slot).join("/") + slot.punctuation).join(" ")
+}
+
+test "every large line is one that has been proofread" {
+  theme = each(Theme.all)
+  boasts = patterns(theme.couplets())
+  proofread = proofread_boasts(theme)
+  expect boasts.size == proofread.size
+  for at, boast in boasts { expect spelled_out(boast) == proofread[at] }
 }
 
 test "every line comes out of the trap as the sentence that was meant" {
