@@ -23,3 +23,20 @@ test "another name or another seed brings another farewell" {
   by_seed = List.filled_by(40, seed => verse_of("Gerald", seed))
   expect Set.of(by_name + by_seed).size == 80
 }
+
+// All that can be said of the families or of an eel as it arrives. No test can judge whether the
+// joke is on the eel, so read a line against rule 6 in NOTES.md before you change it in this file.
+const scenes: Str = embed "../test/scenes.txt"
+
+test "an eel's scene and title are in words that have been proofread" (name: Text, seed: Int) {
+  [read_works, read_conceits, read_ranks, read_realms] = scenes.split_text("\n\n")
+      .map(list => list.lines().map(line => copy line))
+    else panic("scenes.txt doesn't have four lists")
+
+  expect engineering_works == read_works and conceits == read_conceits
+  expect ranks == read_ranks and realms == read_realms
+
+  speaker = Eel.new(name, seed)
+  expect read_works.has(speaker.engineering) and read_conceits.has(speaker.conceit)
+  expect read_ranks.any(rank => read_realms.any(realm => speaker.title == "{rank} of {realm}"))
+}
