@@ -18,15 +18,83 @@ fn bare_words(text: Str) -> List<Text> {
   text.words().map(word => word.trim_chars(ascii_set(",;:.!?")).lower_ascii())
 }
 
+// An apostrophe isn't a letter, so "won't" is short.
+fn is_short(word: Str) -> Bool { word.replace("'", "").size <= 4 }
+
+expect is_short("won't") and not is_short("mustn't")
+
+// A whole sitting, as it has been proofread. It also pins which eel a name and a seed bring.
+const slippy: Str = embed "../test/slippy.txt"
+
+test "the README's eel is printed exactly as it was proofread" with scenarios {
+  with_program(() => { expect session(7, "Slippy\n\n") == slippy })
+}
+
+// What should be said about one eel, apart from where the lines break.
+fn expected_turn(name: Str, seed: Int) -> Text {
+  speaker = Eel.new(name, seed)
+  large = speaker.farewell.map(line => line.text())
+  small = large.map(line => {
+    sentence = line.words().map(word => word.trim_chars(ascii_set(",;:.!?"))).filter(is_short)
+    words = sentence.join(" ")
+    words[..1].upper_ascii() + words[1..] + if line.ends_with("?") { "?" } else { "." }
+  })
+
+  haul = bare_words(large.join(" ")).filter(word => not is_short(word))
+  """
+    {speaker.engineering} {name} {speaker.conceit}.
+    {name}, {speaker.title}, bids you farewell: {large.join(" ")}
+    Press Enter to send the verse down the channel.
+    ~~~~~~~~~~~~~~~~~~~~~~~~~~~~~~~~~<XXXXXXXX> ~  ~   ~    ~     ~      ~
+    What {name} meant: {small.join(" ")}
+    The day's haul, {haul.size} long words: {haul.join(", ")}
+    {name} swims on to the sea, a good deal lighter.
+    The next eel clears its throat. Name it, or type quit.
+    """
+}
+
+fn expected_session(names: [Text], seed: Int) -> Text {
+  """
+    WHAT THE EEL MEANT
+    At Budj Bim, Gunditjmara families have guided eels through stone channels for thousands of
+    years. The eels believe the route was their own idea.
+    To meet today's eels again, use their names and --seed {seed}
+    An eel clears its throat. Name it, or type quit.
+    {names.map(name => expected_turn(name, seed)).join(" ")}
+    The families check the weir for tomorrow. The eel takes this as a triumph.
+    """
+}
+
+// There are few of these, so that a name often comes back within a sitting.
+table Guest  | typed: Str               | shown: Str {
+  maud       | "Maud"                   | "Maud"
+  loud_maud  | "MAUD"                   | "MAUD"
+  sir_gerald | " Sir \t Gerald\u{a0}\r" | "Sir Gerald"
+  zoe        | "Zoe\u{308}"             | "Zoe\u{308}"
+  quitter    | "quit it"                | "quit it"
+  escape     | "\u{1b}[2J"              | "\u{fffd}[2J"
+}
+
+type Guests = List<Guest> where it.size <= 4
+
+test "a sitting says just what it should, word for word" (guests: Guests, seed: Int)
+    with scenarios {
+  with_program(() => {
+    output = session(seed, guests.map(guest => "{guest.typed}\n\n").join(""))
+    expected = expected_session(guests.map(guest => copy guest.shown), seed)
+    expect output.words().list() == expected.words().list()
+  })
+}
+
 test "what's printed downstream is the printed verse, sorted by length" (seed: Int) with scenarios {
   with_program(() => {
     [large, small, haul] = indented(session(seed, "Gerald\n\n")) else panic("a part is missing")
     expect large.lines().size == small.lines().size
     for at, line in large.lines() {
-      expect bare_words(small.lines()[at]) == bare_words(line).filter(word => word.size <= 4)
+      expect bare_words(small.lines()[at]) == bare_words(line).filter(word => is_short(word))
     }
 
-    expect bare_words(haul) == bare_words(large).filter(word => word.size > 4)
+    expect bare_words(haul) == bare_words(large).filter(word => not is_short(word))
   })
 }
 
