@@ -82,3 +82,12 @@ pub fn Eel.new(name: Str, seed: Int) -> Eel uses nothing {
     farewell: compose_farewell(edit dealer),
   }
 }
+
+// Names that are alike bring the same scene, title and farewell.
+pub proof fn same_eel_comes_back(name: Str, retyped: Str, seed: Int) {
+  require unicode.name_key(name) == unicode.name_key(retyped)
+
+  claim if Eel.new(name, seed) returns first and Eel.new(retyped, seed) returns again {
+    again == Eel { ..first, name: retyped }
+  }
+}

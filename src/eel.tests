@@ -13,9 +13,9 @@ test "each theme has a couplet to offer, whichever couplets came before" {
   expect theme.couplets().any(couplet => not others.any(other => other.ends_like(couplet)))
 }
 
-test "capitals, and how an accent was typed, don't change the eel" {
-  expect verse_of("GERALD", 7) == verse_of("gerald", 7)
-  expect verse_of("Zo\u{eb}", 7) == verse_of("Zoe\u{308}", 7)
+test "capitals, and how an accent was typed, don't change the eel" (seed: Int) {
+  (name, retyped) = each(("gerald", "GERALD"), ("Zo\u{eb}", "Zoe\u{308}"), ("zo\u{eb}", "ZO\u{cb}"))
+  expect Eel.new(retyped, seed) == Eel { ..Eel.new(name, seed), name: retyped }
 }
 
 test "another name or another seed brings another farewell" {

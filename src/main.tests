@@ -103,6 +103,11 @@ test "an eel is the same in any run, whichever eels came first" (seed: Int) with
     alone = session(seed, "Maud\n\n")
     expect session(seed, "Maud\n\n") == alone
     expect indented(session(seed, "Gerald\n\n  maud \r\n\r\n"))[3..] == indented(alone)
+
+    // So are its scene and its title. Only its name is shown as it was typed.
+    later = session(seed, "Gerald\n\nMaud\n\n  MAUD \r\n\r\n").replace("MAUD", "Maud")
+    turn = alone.cut_text("type quit.\n").1 else panic("no name is asked for")
+    expect later.ends_with(turn)
   })
 }
 
@@ -111,6 +116,19 @@ test "a seed that was chosen at random is shown, and brings the eel back" with s
     first = run_command("", input: "Maud\n\n").stdout
     seed = first.cut_text("--seed ").1?.lines().first()?.to_int() else panic("no seed is shown")
     expect session(seed, "Maud\n\n") == first
+  })
+}
+
+test "without a seed, the day's eels vary" with scenarios {
+  with_program(() => {
+    expect Set.of(List.filled_by(5, _ => run_command("").stdout)).size > 1
+  })
+}
+
+test "the smallest and the largest seed are accepted" with scenarios {
+  with_program(() => {
+    seed = each(Int.min_value(), Int.max_value())
+    expect session(seed, "Maud\n\n").contains("--seed {seed}\n")
   })
 }
 
@@ -132,6 +150,26 @@ test "quitting or ending the input leaves the verse unsent" with scenarios {
   with_program(() => {
     expect indented(session(7, each("", "quit\nMaud\n\n"))).size == 0
     expect indented(session(7, each("Maud", "Maud\nquit\n\n"))).size == 1
+  })
+}
+
+test "any line but quit sends the verse" with scenarios {
+  with_program(() => {
+    expect session(7, "Slippy\n" + each("Maud\n", " \n", "quite\n", "no")) == slippy
+  })
+}
+
+test "quit is understood in any capitals, and with spaces around it" with scenarios {
+  with_program(() => {
+    quit = each("QUIT", " qUit\t\r")
+    expect session(7, "{quit}\nMaud\n\n") == session(7, "")
+    expect session(7, "Maud\n{quit}\nGerald\n\n") == session(7, "Maud\n")
+  })
+}
+
+test "invalid UTF-8 in a name is shown as U+FFFD" with scenarios {
+  with_program(() => {
+    expect session(7, concat(["Ma", [0xff], "ud\n\n"])).contains("What Ma\u{fffd}ud meant:")
   })
 }
 

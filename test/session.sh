@@ -1,5 +1,6 @@
 #!/bin/sh
-# Runs the built program on the README's example, a long day of eels and a very long name.
+# Runs the built program on the README's example, a long day of eels, a very long name and
+# input that can't be read.
 set -e
 
 printf 'Slippy\n\n' | "$PROGRAM" --seed 7 > slippy
@@ -13,3 +14,9 @@ test "$(awk 'length > 80' day | wc -l)" -eq 0
 
 { head -c 1000000 /dev/zero | tr '\0' e; printf '\n\n'; } | "$PROGRAM" > long
 grep -q '^The next eel clears its throat' long
+
+# A folder can be opened, but not read.
+status=0
+"$PROGRAM" < . > /dev/null 2> complaint || status=$?
+test "$status" -eq 1
+grep -q '^eel: .*standard input' complaint
