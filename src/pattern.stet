@@ -1,21 +1,23 @@
 // A pattern is a line with choices left in it. "$drab" stands for any word of that bank, and
 // "sad/shy" for either word.
 import random { Rng }
-import ./verse { Line, Word }
+import ./verse { Line, Punctuation, Spelling, Word, cut_punctuation, parse_spelling }
 import ./vocabulary { Bank }
 
-pub type Choice = from_bank(Bank) | one_of(List<Text>)
-pub data Slot { choice: Choice, punctuation: Text }
+pub type Choice = from_bank(Bank) | one_of(List<Spelling>)
+pub data Slot { choice: Choice, punctuation: Punctuation }
 pub data Pattern { slots: List<Slot> }
 
 fn Choice.parse(written: Str) -> Choice {
-  name = written.strip_prefix("$") else return :one_of(written.split('/').map(word => copy word))
+  name = written.strip_prefix("$")
+    else return :one_of(written.split('/').map(word => parse_spelling(word)))
   :from_bank(Bank.from_name(name) else panic("a pattern names a bank that doesn't exist"))
 }
 
 pub fn Pattern.parse(written: Str) -> Pattern {
-  slots = Line.parse(written).words.map(word => {
-    Slot { choice: Choice.parse(word.spelling), punctuation: word.punctuation }
+  slots = written.words().map(word => {
+    (choice, punctuation) = cut_punctuation(word)
+    Slot { choice: Choice.parse(choice), punctuation }
   })
 
   Pattern { slots }
@@ -23,7 +25,7 @@ pub fn Pattern.parse(written: Str) -> Pattern {
 
 // Makes the choices for one poem. It deals each bank like a deck of cards, so that the eel doesn't
 // repeat itself until it has used the whole bank.
-pub type Dealer { rng: Rng, decks: Map<Bank, List<Text>> }
+pub type Dealer { rng: Rng, decks: Map<Bank, List<Spelling>> }
 
 pub fn Dealer.new(take rng: Rng) -> Dealer { Dealer { rng, decks: Map() } }
 
@@ -33,7 +35,7 @@ pub fn Dealer.pick<T: Copy>(edit self, options: [T]) -> T {
   options[@rng.below(options.size)]
 }
 
-fn Dealer.deal(edit self, bank: Bank) -> Text {
+fn Dealer.deal(edit self, bank: Bank) -> Spelling {
   edit deck = @decks.get_or_insert(bank, [])
   if deck.is_empty() {
     deck = bank.words()

@@ -21,3 +21,7 @@ test "an eel's friend is the same in every line" (seed: Int) {
   first = dealer.fill(pattern)
   expect dealer.fill(pattern) == first
 }
+
+test "each choice has to be a word" {
+  expect Pattern.parse(each("sad/sea-sick", "sad/", `"sad/shy"`)) fails verse.NotAWord { .. }
+}

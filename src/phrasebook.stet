@@ -5,11 +5,18 @@ import ./pattern { Choice, Pattern }
 pub type Theme = opening | home | channel | sea | parting
 pub data Couplet { first: Pattern, second: Pattern }
 
-const opening: Str = embed "couplets/opening.txt"
-const home: Str = embed "couplets/home.txt"
-const channel: Str = embed "couplets/channel.txt"
-const sea: Str = embed "couplets/sea.txt"
-const parting: Str = embed "couplets/parting.txt"
+const opening_text: Str = embed "couplets/opening.txt"
+const home_text: Str = embed "couplets/home.txt"
+const channel_text: Str = embed "couplets/channel.txt"
+const sea_text: Str = embed "couplets/sea.txt"
+const parting_text: Str = embed "couplets/parting.txt"
+
+// These are parsed as the program is built, so a mistake in one can't reach a reader.
+const opening: List<Couplet> = parse_couplets(opening_text)
+const home: List<Couplet> = parse_couplets(home_text)
+const channel: List<Couplet> = parse_couplets(channel_text)
+const sea: List<Couplet> = parse_couplets(sea_text)
+const parting: List<Couplet> = parse_couplets(parting_text)
 
 // Reads pairs of lines that have a blank line between them.
 pub fn parse_couplets(written: Str) -> List<Couplet> {
@@ -20,13 +27,13 @@ pub fn parse_couplets(written: Str) -> List<Couplet> {
 }
 
 pub fn Theme.couplets(self) -> List<Couplet> {
-  parse_couplets(match self {
+  match self {
     :opening => opening
     :home => home
     :channel => channel
     :sea => sea
     :parting => parting
-  })
+  }
 }
 
 fn Couplet.endings(self) -> List<Choice> {

@@ -1,6 +1,6 @@
 // These tests try every line that the phrasebook can make.
 import ./trap
-import ./verse { Line, Word }
+import ./verse { Line, Spelling, Word }
 
 // No test can judge grammar, or how the families are shown, so both poems are written out in files
 // where a reader can. Read a line aloud, with each of its choices, before you change it there.
@@ -42,7 +42,7 @@ fn meanings(theme: Theme) -> List<Couplet> {
   })
 }
 
-fn options(slot: pattern.Slot) -> List<Text> {
+fn options(slot: pattern.Slot) -> List<Spelling> {
   match slot.choice {
     :from_bank(bank) => bank.words()
     :one_of(words) => words

@@ -1,23 +1,23 @@
 // The woven trap, which holds back long words and lets the little ones through.
-import ./verse { Line, Word }
+import ./verse { Line, Spelling, Word }
 
 // The most letters that fit through the weave: "miss" does, and "never" doesn't.
 const mesh = 4
 
 // A line of the small poem. The large line's punctuation doesn't come with it.
-pub data SmallLine { words: List<Text>, is_question: Bool }
+pub data SmallLine { words: List<Spelling>, is_question: Bool }
 
-pub data Sifted { poem: List<SmallLine>, haul: List<Text> }
+pub data Sifted { poem: List<SmallLine>, haul: List<Spelling> }
 
 spec fn letters(spelling: Str) -> Int {
   spelling.bytes.count(byte => byte is 'a'..='z' | 'A'..='Z')
 }
 
-spec fn short_words(line: Line) -> [Text] {
+spec fn short_words(line: Line) -> [Spelling] {
   line.words.filter(word => letters(word.spelling) <= 4).map(word => word.spelling)
 }
 
-spec fn long_words(line: Line) -> [Text] {
+spec fn long_words(line: Line) -> [Spelling] {
   line.words.filter(word => letters(word.spelling) >= 5).map(word => word.spelling)
 }
 
@@ -34,7 +34,7 @@ fn let_through(line: Line) -> SmallLine {
   SmallLine { words, is_question: line.is_question() }
 }
 
-fn hold_back(line: Line) -> List<Text> {
+fn hold_back(line: Line) -> List<Spelling> {
   claim result == long_words(line)
 
   line.words.filter(word => not slips_through(word)).map(word => word.spelling)

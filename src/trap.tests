@@ -10,6 +10,10 @@ test "punctuation doesn't make a word long, and doesn't go downstream" {
   expect downstream("I care, frankly; nothing matters!") == "I care."
 }
 
+test "an apostrophe isn't a letter, and stays in its word" {
+  expect downstream("I mustn't, won't go.") == "I won't go."
+}
+
 test "a small line starts with a capital, and a question stays one" {
   expect downstream("Frankly, will you wave banners?") == "Will you wave?"
 }

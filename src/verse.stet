@@ -1,15 +1,37 @@
 // A line of the large poem. Each word is kept apart from its punctuation, so that the trap
 // measures only the word.
 
-pub data Word { spelling: Text, punctuation: Text }
-pub data Line { words: List<Word> }
+// Letters, which may have apostrophes among them. The trap couldn't measure anything else: it would
+// take "sea-dog" for one word, and send a quotation mark downstream.
+pub type Spelling = Text where is_spelling(it)
+pub type Punctuation = Text where it.bytes.all(byte => is_mark(byte))
 
-const punctuation_marks = ascii_set(",;:.!?")
+pub data Word { spelling: Spelling, punctuation: Punctuation }
+pub data Line { words: List<Word> }
+pub data NotAWord { written: Text }
+
+fn is_spelling(text: Str) -> Bool {
+  text.size > 0
+    and text[0].is_letter()
+    and text[text.size - 1].is_letter()
+    and text.bytes.all(byte => byte.is_letter() or byte == '\'')
+}
+
+fn is_mark(byte: u8) -> Bool { byte is ',' | ';' | ':' | '.' | '!' | '?' }
+
+pub fn parse_spelling(written: Str) -> Spelling {
+  Spelling.of(written) else fail NotAWord { written }
+}
 
 // Splits "mud;" into "mud" and ";".
+pub fn cut_punctuation(written: Str) -> (Str, Punctuation) {
+  at = written.bytes.find_where(byte => is_mark(byte)) else written.size
+  (written[..at], Punctuation.of(written[at..]) else fail NotAWord { written })
+}
+
 pub fn Word.parse(written: Str) -> Word {
-  at = written.find_in(punctuation_marks) else written.size
-  Word { spelling: written[..at], punctuation: written[at..] }
+  (spelling, punctuation) = cut_punctuation(written)
+  Word { spelling: parse_spelling(spelling), punctuation }
 }
 
 pub fn Line.parse(written: Str) -> Line {
@@ -32,3 +54,23 @@ expect Line.parse("behold!  I go, friends.").text() == "Behold! I go, friends."
 expect Line.parse("Will you wave?").is_question()
 expect not Line.parse("Wave? Never!").is_question()
 expect capitalized("") == ""
+
+test "a dash, a quotation mark or anything else that the trap can't measure is refused" {
+  written = each(
+    "sea-dog",
+    "I - alas",
+    "mud\u{2014}alas",
+    `"mud"`,
+    "'mud'",
+    `mud,"`,
+    "\u{201c}mud\u{201d}",
+    "won\u{2019}t",
+    "(mud)",
+    "mud,alas",
+    "mud !",
+    "caf\u{e9}",
+    "7",
+  )
+
+  expect Line.parse(written) fails NotAWord { .. }
+}

@@ -1,9 +1,10 @@
 // The words that can fill a gap in a line. Any word of a bank must do in place of any other, so
 // they share a part of speech and a rhythm, and are all long or all short.
+import ./verse { Spelling }
 
 pub type Bank = grand | drab | petty | shabby | rabble | gossips | home | friend
 
-pub fn Bank.words(self) -> List<Text> {
+pub fn Bank.words(self) -> List<Spelling> {
   match self {
     :grand => [
       "magnificent", "illustrious", "superlative", "unparalleled", "spectacular", "imperial",
