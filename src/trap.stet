@@ -1,4 +1,5 @@
 // The woven trap, which holds back long words and lets the little ones through.
+import ./reading { letters, words_in }
 import ./verse { Line, Spelling, Word }
 
 // The most letters that fit through the weave: "miss" does, and "never" doesn't.
@@ -8,10 +9,6 @@ const mesh = 4
 pub data SmallLine { words: List<Spelling>, is_question: Bool }
 
 pub data Sifted { poem: List<SmallLine>, haul: List<Spelling> }
-
-spec fn letters(spelling: Str) -> Int {
-  spelling.bytes.count(byte => byte is 'a'..='z' | 'A'..='Z')
-}
 
 spec fn short_words(line: Line) -> [Spelling] {
   line.words.filter(word => letters(word.spelling) <= 4).map(word => word.spelling)
@@ -59,5 +56,15 @@ pub fn sift(lines: [Line]) -> Sifted {
 }
 
 pub fn SmallLine.text(self) -> Text {
-  verse.capitalized(@words.join(" ")) + if @is_question { "?" } else { "." }
+  claim words_in(result) == @words.map(word => word.bytes.lower_ascii())
+
+  prove every word in @words { words_in(word) == [word.bytes.lower_ascii()] } by {
+    reading.word_reads_as_itself(word)
+  }
+
+  proof reading.spaces_keep_words(@words, @words.map(word => word.bytes.lower_ascii()))
+  sentence = verse.capitalized(@words.join(" "))
+  stop = if @is_question { "?" } else { "." }
+  proof reading.gap_adds_no_word(sentence, stop)
+  sentence + stop
 }

@@ -1,5 +1,6 @@
 // A line of the large poem. Each word is kept apart from its punctuation, so that the trap
 // measures only the word.
+import ./reading { words_in }
 
 // Letters, which may have apostrophes among them. The trap couldn't measure anything else: it would
 // take "sea-dog" for one word, and send a quotation mark downstream.
@@ -40,11 +41,25 @@ pub fn Line.parse(written: Str) -> Line {
 
 pub fn Line.is_question(self) -> Bool { @words.last() is some(word) and word.punctuation == "?" }
 
+fn Word.text(self) -> Text {
+  claim words_in(result) == [@spelling.bytes.lower_ascii()]
+
+  proof reading.word_reads_as_itself(@spelling)
+  proof reading.gap_adds_no_word(@spelling, @punctuation)
+  @spelling + @punctuation
+}
+
 pub fn Line.text(self) -> Text {
-  capitalized(@words.map(word => word.spelling + word.punctuation).join(" "))
+  claim words_in(result) == @words.map(word => word.spelling.bytes.lower_ascii())
+
+  pieces = @words.map(word => word.text())
+  proof reading.spaces_keep_words(pieces, @words.map(word => word.spelling.bytes.lower_ascii()))
+  capitalized(pieces.join(" "))
 }
 
 pub fn capitalized(text: Str) -> Text {
+  claim words_in(result) == words_in(text) by { reading.capitals_are_ignored(result, text) }
+
   initial = text.first_bytes(1)
   initial.upper_ascii() + text[initial.size..]
 }
