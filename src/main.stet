@@ -4,7 +4,7 @@ import printf
 import unicode
 import ./eel { Eel }
 import ./narration
-import ./trap
+import ./page
 
 // Name an eel, hear its farewell, and press Enter to find out what it meant.
 data Options {
@@ -39,9 +39,10 @@ fn hear_eels(seed: Int) {
   var input = io.stdin()
   while read_name(edit input) is some(name) {
     speaker = Eel.new(name, seed)
-    say(narration.performance(speaker))
+    poems = page.typeset(speaker.farewell)
+    say(narration.performance(speaker, poems))
     if read_reply(edit input) is none { return }
-    say(narration.downstream(speaker, trap.sift(speaker.farewell)))
+    say(narration.downstream(speaker, poems))
   }
 }
 

@@ -1,15 +1,12 @@
 // All that the program says. Each passage is a list of whole lines.
 import unicode/wrapping
 import ./eel { Eel }
-import ./trap { Sifted }
+import ./page { Page, width }
 
-const width = 76
-const indent = "    "
 const channel = "~~~~~~~~~~~~~~~~~~~~~~~~~~~~~~~~~<XXXXXXXX> ~  ~   ~    ~     ~      ~"
 
-fn wrapped(text: Str, margin: Str = "") -> List<Text> {
-  rows = wrapping.at_spaces(text, F64(width - margin.size), word => F64(word.char_count()))
-  rows.map(row => "{margin}{row}")
+fn wrapped(text: Str) -> List<Text> {
+  wrapping.at_spaces(text, F64(width), word => F64(word.char_count()))
 }
 
 // Puts a blank line before each paragraph.
@@ -29,23 +26,22 @@ pub fn welcome(seed: Int) -> List<Text> {
 
 pub const name_needed = "It will not perform unannounced. Name it, or type quit."
 
-pub fn performance(speaker: Eel) -> List<Text> {
+pub fn performance(speaker: Eel, poems: Page) -> List<Text> {
   passage([
     wrapped("{speaker.engineering} {speaker.name} {speaker.conceit}."),
     wrapped("{speaker.name}, {speaker.title}, bids you farewell:"),
-    speaker.farewell.map(line => indent + line.text()),
+    poems.large,
     ["Press Enter to send the verse down the channel."],
   ])
 }
 
 // The Enter that sent the verse has already left a blank line above this.
-pub fn downstream(speaker: Eel, sifted: Sifted) -> List<Text> {
-  haul = sifted.haul.map(word => word.lower_ascii()).join(", ")
+pub fn downstream(speaker: Eel, poems: Page) -> List<Text> {
   [channel] + passage([
     wrapped("What {speaker.name} meant:"),
-    sifted.poem.map(line => indent + line.text()),
-    ["The day's haul, {sifted.haul.size.with_noun("long word")}:"],
-    wrapped(haul, indent),
+    poems.small,
+    [poems.haul_heading],
+    poems.haul,
     wrapped("{speaker.name} swims on to the sea, a good deal lighter."),
     ["The next eel clears its throat. Name it, or type quit."],
   ])

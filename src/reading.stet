@@ -90,3 +90,7 @@ pub proof fn capitals_are_ignored(text: [u8], other: [u8]) {
 
   prove text.map(byte => as_read(byte)) == other.map(byte => as_read(byte))
 }
+
+pub proof fn lower_case_keeps_letters(word: [u8]) {
+  claim letters(word.lower_ascii()) == letters(word)
+}

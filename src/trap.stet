@@ -10,11 +10,11 @@ pub data SmallLine { words: List<Spelling>, is_question: Bool }
 
 pub data Sifted { poem: List<SmallLine>, haul: List<Spelling> }
 
-spec fn short_words(line: Line) -> [Spelling] {
+pub spec fn short_words(line: Line) -> [Spelling] {
   line.words.filter(word => letters(word.spelling) <= 4).map(word => word.spelling)
 }
 
-spec fn long_words(line: Line) -> [Spelling] {
+pub spec fn long_words(line: Line) -> [Spelling] {
   line.words.filter(word => letters(word.spelling) >= 5).map(word => word.spelling)
 }
 
