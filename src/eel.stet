@@ -61,18 +61,53 @@ const outlines: List<[Theme; 4]> = [
   [:home, :channel, :sea, :parting],
 ]
 
+// Whether the phrasebook can make these two lines together.
+spec fn is_couplet(first: Line, second: Line) -> Bool {
+  any theme: Theme {
+    any couplet in theme.couplets() {
+      couplet.first.can_make(first) and couplet.second.can_make(second)
+    }
+  }
+}
+
+// The phrasebook's tests try every line that it can make, so they cover any such farewell.
+spec fn is_four_couplets(lines: [Line]) -> Bool {
+  lines.size == 8 and every at in 0..4 { is_couplet(lines[2 * at], lines[2 * at + 1]) }
+}
+
 fn compose_farewell(edit dealer: Dealer) -> List<Line> {
+  claim is_four_couplets(result)
+
+  outline = dealer.pick(outlines)
   var chosen = List<Couplet>()
-  for theme in dealer.pick(outlines) {
+  for at, theme in outline {
+    invariant chosen.size == at
+      and every done in 0..at { outline[done].couplets().has(chosen[done]) }
+
     fresh = theme.couplets().filter(couplet => not chosen.any(used => used.ends_like(couplet)))
     chosen.push(dealer.pick(fresh))
   }
 
-  chosen.flat_map(couplet => [dealer.fill(couplet.first), dealer.fill(couplet.second)])
+  var lines = List<Line>()
+  for at, couplet in chosen {
+    invariant lines.size == 2 * at
+    invariant every done in 0..at { is_couplet(lines[2 * done], lines[2 * done + 1]) }
+
+    first = dealer.fill(couplet.first)
+    second = dealer.fill(couplet.second)
+    prove outline[at].couplets().has(couplet)
+    prove is_couplet(first, second)
+    lines.push(first)
+    lines.push(second)
+  }
+
+  lines
 }
 
 // With no ports, this can't depend on the clock, on chance or on the eels that came before.
 pub fn Eel.new(name: Str, seed: Int) -> Eel uses nothing {
+  claim is_four_couplets(result.farewell)
+
   var dealer = Dealer.new(random.new(fnv.hash_64("{seed} {unicode.name_key(name)}")))
   Eel {
     name,

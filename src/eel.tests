@@ -3,7 +3,8 @@ fn verse_of(name: Str, seed: Int) -> List<Text> {
 }
 
 test "a farewell has eight lines, which end on eight different words" (name: Text, seed: Int) {
-  endings = Eel.new(name, seed).farewell.map(line => line.words[line.words.size - 1].spelling)
+  endings =
+    Eel.new(name, seed).farewell.map(line => line.words[line.words.size - 1].spelling.lower_ascii())
   expect endings.size == 8 and Set.of(endings).size == 8
 }
 

@@ -14,6 +14,13 @@ fn Choice.parse(written: Str) -> Choice {
   :from_bank(Bank.from_name(name) else panic("a pattern names a bank that doesn't exist"))
 }
 
+pub fn Choice.words(self) -> List<Spelling> {
+  match self {
+    :from_bank(bank) => bank.words()
+    :one_of(options) => options
+  }
+}
+
 pub fn Pattern.parse(written: Str) -> Pattern {
   slots = written.words().map(word => {
     (choice, punctuation) = cut_punctuation(word)
@@ -23,19 +30,39 @@ pub fn Pattern.parse(written: Str) -> Pattern {
   Pattern { slots }
 }
 
+pub spec fn Choice.offers(self, word: Spelling) -> Bool {
+  match self {
+    :from_bank(bank) => bank.words().has(word)
+    :one_of(options) => options.has(word)
+  }
+}
+
+// Whether the line is the pattern, with one of its choices in each slot.
+pub spec fn Pattern.can_make(self, line: Line) -> Bool {
+  line.words.size == @slots.size and every at, slot in @slots {
+    slot.choice.offers(line.words[at].spelling) and line.words[at].punctuation == slot.punctuation
+  }
+}
+
 // Makes the choices for one poem. It deals each bank like a deck of cards, so that the eel doesn't
 // repeat itself until it has used the whole bank.
 pub type Dealer { rng: Rng, decks: Map<Bank, List<Spelling>> }
+  claim every bank, deck in @decks {
+    every word in deck { bank.words().has(word) }
+  }
 
 pub fn Dealer.new(take rng: Rng) -> Dealer { Dealer { rng, decks: Map() } }
 
 pub fn Dealer.pick<T: Copy>(edit self, options: [T]) -> T {
   require options.size > 0
+  claim any option in options { identical(option, result) }
 
   options[@rng.below(options.size)]
 }
 
 fn Dealer.deal(edit self, bank: Bank) -> Spelling {
+  claim bank.words().has(result)
+
   edit deck = @decks.get_or_insert(bank, [])
   if deck.is_empty() {
     deck = bank.words()
@@ -46,6 +73,8 @@ fn Dealer.deal(edit self, bank: Bank) -> Spelling {
 }
 
 pub fn Dealer.fill(edit self, pattern: Pattern) -> Line {
+  claim pattern.can_make(result)
+
   var words = List<Word>()
   for slot in pattern.slots {
     spelling = match slot.choice {

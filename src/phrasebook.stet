@@ -1,6 +1,6 @@
 // The rhyming couplets that farewells are made of, by theme. Each line is written to be read two
 // ways: whole, as a boast, and by its short words alone, as one honest sentence.
-import ./pattern { Choice, Pattern }
+import ./pattern { Pattern }
 
 pub type Theme = opening | home | channel | sea | parting
 pub data Couplet { first: Pattern, second: Pattern }
@@ -36,11 +36,13 @@ pub fn Theme.couplets(self) -> List<Couplet> {
   }
 }
 
-fn Couplet.endings(self) -> List<Choice> {
-  [@first, @second].map(line => line.slots[line.slots.size - 1].choice)
+// The words that a line can end on, in lower case.
+fn endings(line: Pattern) -> List<Text> {
+  line.slots[line.slots.size - 1].choice.words().map(word => word.lower_ascii())
 }
 
 // Whether the two couplets lean on the same word for a rhyme.
 pub fn Couplet.ends_like(self, other: Couplet) -> Bool {
-  @endings().any(ending => other.endings().has(ending))
+  taken = endings(other.first) + endings(other.second)
+  (endings(@first) + endings(@second)).any(ending => taken.has(ending))
 }

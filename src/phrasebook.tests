@@ -168,6 +168,17 @@ fn last_words(from: Pattern) -> List<Text> {
   options(from.slots[from.slots.size - 1]).map(word => word.lower_ascii())
 }
 
+// A farewell relies on this, to keep two of its lines from ending on the same word.
+test "couplets that can end on the same word are known to" {
+  couplets = Theme.all.flat_map(theme => theme.couplets())
+  ends = couplets.map(couplet => Set.of(last_words(couplet.first) + last_words(couplet.second)))
+  for at, couplet in couplets {
+    for other_at, other in couplets {
+      expect couplet.ends_like(other) == ends[at].has_any(ends[other_at])
+    }
+  }
+}
+
 test "every couplet rhymes, and not by repeating a word" {
   for couplet in each(Theme.all).couplets() {
     for first in last_words(couplet.first) {
