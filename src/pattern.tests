@@ -15,9 +15,9 @@ test "a bank is used up before a word comes round again" (seed: Int) {
   expect dealt[bank.size..].sorted() == bank.sorted()
 }
 
-test "an eel's friend is the same in every line" (seed: Int) {
+test "an eel's home and friend are the same in every line" (seed: Int) {
   var dealer = Dealer.new(random.new(seed))
-  pattern = Pattern.parse("the $friend")
+  pattern = Pattern.parse("the $friend in my $home")
   first = dealer.fill(pattern)
   expect dealer.fill(pattern) == first
 }
