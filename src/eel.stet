@@ -91,6 +91,8 @@ fn compose_farewell(edit dealer: Dealer) -> List<Line> {
   var lines = List<Line>()
   for at, couplet in chosen {
     invariant lines.size == 2 * at
+
+    // Each couplet's lines go in side by side, which is what makes the farewell rhyme.
     invariant every done in 0..at { is_couplet(lines[2 * done], lines[2 * done + 1]) }
 
     first = dealer.fill(couplet.first)

@@ -28,8 +28,6 @@ pub proof fn word_reads_as_itself(word: [u8]) {
   claim words_in(word) == [word.lower_ascii()]
 
   prove word.map(byte => as_read(byte)) == word.lower_ascii()
-
-  parts_one(word.lower_ascii(), ' ')
 }
 
 proof fn byte_parts_words(before: [u8], byte: u8, after: [u8]) {
@@ -40,8 +38,6 @@ proof fn byte_parts_words(before: [u8], byte: u8, after: [u8]) {
   spec left = before.map(each => as_read(each))
   spec right = after.map(each => as_read(each))
   prove (before + [byte] + after).map(each => as_read(each)) == left + [' '] + right
-  parts_join(left, ' ', right)
-  filter_join(left.parts(' '), right.parts(' '), part => part.size > 0)
 }
 
 pub proof fn gap_adds_no_word(text: [u8], gap: [u8]) {
@@ -53,7 +49,6 @@ pub proof fn gap_adds_no_word(text: [u8], gap: [u8]) {
   if gap.last() is some(last) {
     gap_adds_no_word(text, gap[..gap.size - 1])
     byte_parts_words(text + gap[..gap.size - 1], last, [])
-    prove text + gap == text + gap[..gap.size - 1] + [last] + []
   }
 }
 
@@ -64,7 +59,6 @@ pub proof fn gap_parts_words(before: [u8], gap: [u8], after: [u8]) {
 
   gap_adds_no_word(before, gap[..gap.size - 1])
   byte_parts_words(before + gap[..gap.size - 1], gap[gap.size - 1], after)
-  prove before + gap + after == before + gap[..gap.size - 1] + [gap[gap.size - 1]] + after
 }
 
 // If each piece reads as one word, then the pieces with spaces between them read as those words.
