@@ -5,6 +5,8 @@
   trap holds words of five letters or more.
 - **Do capitals and punctuation count as part of a word?** They're taken not to. Each small line
   starts with a capital, and ends with a full stop, or a question mark if the large line did.
+- **Is an apostrophe a letter?** It's taken to stay in its word without counting, so "won't" gets
+  through and "mustn't" is caught.
 
 ## Rules that must always hold
 1. The small poem is exactly the short words of the large one, in their order.
@@ -16,7 +18,10 @@
 
 ## Other rules
 - A farewell is four couplets, and no two of its lines end on the same word.
-- The haul is one eel's long words, in lower case, with repeats. It doesn't add up over a session.
+- A word of a poem is the letters A to Z, with any apostrophes inside it, and may be followed by
+  `, ; : . ! ?`. A poem has no dashes, quotation marks, digits or accents.
+- The haul is one eel's long words, in lower case, with repeats, under a heading that counts them.
+  It doesn't add up over a session.
 - Names that differ only in capitals, spacing or how an accent was typed bring the same eel.
 - A name is never part of either poem, so the trap doesn't touch it.
 - A blank name is asked for again. No eel can be named "quit", in any capitals.

@@ -28,21 +28,49 @@ Type `quit` or press Ctrl-D to stop. The same name and seed bring back the same 
 
 ## What's checked
 
-**Proved,** for any verse that's given to the trap: each line that comes out is exactly that line's
-words of four letters or fewer, in order, and the haul is exactly the other words, in order. The
-compiler also checks that making an eel reads nothing but its name and the seed.
+**Proved,** of the rows of text that are made for any verse. A word is a run of letters and
+apostrophes, and is compared without its capitals.
+- The large poem has the verse's words, line for line.
+- Each line of the small poem is exactly its large line's words of four letters or fewer, in order.
+- The haul is exactly the other words, in order and with no capitals, and its heading counts them.
 
-**Only tested:** splitting a line into words, and printing the poems and the haul, by comparing the
-printed poems with each other. Also the conversation, and that an eel comes back in another run.
-Every line that the couplets can make is tested for metre (anapaestic tetrameter) and rhyme,
-against hand-written lists of stresses and rhymes.
+**Proved,** of any name and seed:
+- A farewell is four whole couplets from the phrasebook, with one of the allowed words in each gap.
+  So the tests of the phrasebook, below, cover every eel.
+- Making an eel reads nothing but its name and the seed. Two names bring the same scene, title and
+  farewell if Stet's `unicode.name_key` takes them for the same name.
 
-**Only read:** grammar, apart from "a" and "an", and how the families are shown. A test does hold
-the small poems to the sentences in test/meanings/, so those files are all there is to proofread
-downstream.
+The proofs stop before those rows are set among the narration and printed. They cover the calls
+that return, so they don't rule out a crash.
+
+**Checked as it's built:** a couplet has only words and the marks `, ; : . ! ?`, so a dash or a
+quotation mark is refused. A bank's words are checked in the same way as the program runs.
+
+**Only tested:**
+- That those rows are what's printed, with the right capitals and punctuation, and that nothing else
+  is said but the narration. Generated sittings are compared with a plain model word for word, and
+  one with test/slippy.txt byte for byte.
+- That capitals, spacing and how an accent was typed make no difference to a name, and that a whole
+  eel comes back after other eels and in another run.
+- The conversation and the exit codes, and that no two lines of a farewell end on the same word.
+- Metre (anapaestic tetrameter), rhyme, and "a" or "an", in every line that the couplets can make.
+  The lists of stresses and rhymes are written by hand.
+
+**Only read:** the rest of the grammar, and how the families are shown. No Gunditjmara reader has
+seen the text. Tests hold the program's words to the copies below, so they can't change unnoticed,
+but no test can tell whether a copy was read with care.
+
+| To proofread | Read |
+|-|-|
+| The large poems | test/boasts/ |
+| The small poems | test/meanings/ |
+| The scenes with the families, and the eels' titles | test/scenes.txt |
+| The narration around them | test/slippy.txt |
 
 ## Adding a couplet
 
 Write it in src/couplets/, where `sad/shy` means either word, and `$drab` means any word of that
-bank in src/vocabulary.stet. Put what it means at the same place in test/meanings/, and its new
-words in test/stresses.txt and test/rhymes.txt. New couplets change which eel a name brings.
+bank in src/vocabulary.stet. Put it at the same place in test/boasts/, with its banks spelled out,
+and read it with each choice. Put what it means in test/meanings/, and its new words in
+test/stresses.txt and test/rhymes.txt. New couplets change which eel a name brings, so the example
+above, test/slippy.txt and test/session.sh may need to change too.
