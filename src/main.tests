@@ -180,6 +180,18 @@ test "a blank name is asked for again" with scenarios {
   })
 }
 
+// The reader of standard input drops a byte-order mark, but only from the first line.
+test "a name with a byte-order mark brings the same eel the second time" with scenarios {
+  with_program(() => {
+    parts = indented(session(7, "\u{feff}Maud\n\n".repeat(2)))
+    expect parts[3..] == parts[..3]
+  })
+}
+
+test "a name that can't be seen is blank" with scenarios {
+  with_program(() => { expect session(7, "\u{200b}\n") == session(7, "\n") })
+}
+
 test "no input can stop the program or control the terminal" (input: List<u8>) with scenarios {
   with_program(() => {
     output = session(7, concat([[0x1b, 0xff], input]))
