@@ -192,6 +192,38 @@ test "a name that can't be seen is blank" with scenarios {
   with_program(() => { expect session(7, "\u{200b}\n") == session(7, "\n") })
 }
 
+table Invisible    | text: Str {
+  zero_width_space | "\u{200b}"
+  joiner           | "\u{200d}"
+  word_joiner      | "\u{2060}"
+  byte_order_mark  | "\u{feff}"
+  soft_hyphen      | "\u{ad}"
+  emoji_style      | "\u{fe0f}"
+  hangul_filler    | "\u{3164}"
+  tag              | "\u{e0067}"
+}
+
+fn visible_words(output: Str) -> List<Text> {
+  var visible = copy output
+  for invisible in Invisible.all { visible = visible.replace(invisible.text, "") }
+  visible.words().map(word => copy word)
+}
+
+type Insertions = List<(u8, Invisible)> where it.size <= 12
+
+test "what can't be seen in a reply makes no difference to a sitting" (insertions: Insertions)
+    with scenarios {
+  with_program(() => {
+    typed = each("\n \nMaud\n\nquit\n", "Sir Gerald\n\n Zoe\u{308} \nquit\n")
+    var pieces = typed.char_list().map(char => "{char}")
+    for (place, invisible) in insertions {
+      pieces.insert(Int(place) % typed.char_count(), invisible.text)
+    }
+
+    expect visible_words(session(7, pieces.join(""))) == visible_words(session(7, typed))
+  })
+}
+
 test "no input can stop the program or control the terminal" (input: List<u8>) with scenarios {
   with_program(() => {
     output = session(7, concat([[0x1b, 0xff], input]))
