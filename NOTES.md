@@ -22,9 +22,10 @@
   `, ; : . ! ?`. A poem has no dashes, quotation marks, digits or accents.
 - The haul is one eel's long words, in lower case, with repeats, under a heading that counts them.
   It doesn't add up over a session.
-- Names that differ only in capitals, spacing or how an accent was typed bring the same eel.
+- Names bring the same eel if they differ only in capitals, in how much space is around their words,
+  in how an accent was typed, or in invisible characters such as a zero-width space.
 - A name is never part of either poem, so the trap doesn't touch it.
-- A blank name is asked for again. No eel can be named "quit", in any capitals.
+- A blank or invisible name is asked for again. No eel can be named "quit", in any capitals.
 - Any line but `quit` sends the verse. Quitting or ending the input there leaves it unsent.
 - Control characters and invalid UTF-8 in a name are shown as U+FFFD.
 - A seed is any 64-bit signed whole number. A bad option exits with 2, and unreadable input with 1.

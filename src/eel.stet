@@ -2,6 +2,7 @@
 import fnv
 import random
 import unicode
+import ./names
 import ./pattern { Dealer }
 import ./phrasebook { Couplet, Theme }
 import ./verse { Line }
@@ -110,7 +111,7 @@ fn compose_farewell(edit dealer: Dealer) -> List<Line> {
 pub fn Eel.new(name: Str, seed: Int) -> Eel uses nothing {
   claim is_four_couplets(result.farewell)
 
-  var dealer = Dealer.new(random.new(fnv.hash_64("{seed} {unicode.name_key(name)}")))
+  var dealer = Dealer.new(random.new(fnv.hash_64("{seed} {names.key(name)}")))
   Eel {
     name,
     title: "{dealer.pick(ranks)} of {dealer.pick(realms)}",
@@ -120,9 +121,11 @@ pub fn Eel.new(name: Str, seed: Int) -> Eel uses nothing {
   }
 }
 
-// Names that are alike bring the same scene, title and farewell.
+// Names that are alike bring the same scene, title and farewell. The library's key is named too, so
+// that a slip in ours can't leave this covering fewer names.
 pub proof fn same_eel_comes_back(name: Str, retyped: Str, seed: Int) {
   require unicode.name_key(name) == unicode.name_key(retyped)
+    or names.key(name) == names.key(retyped)
 
   claim if Eel.new(name, seed) returns first and Eel.new(retyped, seed) returns again {
     again == Eel { ..first, name: retyped }

@@ -1,8 +1,7 @@
 import cli
 import io
-import printf
-import unicode
 import ./eel { Eel }
+import ./names
 import ./narration
 import ./page
 
@@ -23,8 +22,8 @@ fn say(lines: [Text]) {
 // Returns the next line, tidied and safe to print, or none if the reader has finished.
 fn read_reply(edit input: io.Reader) -> Text? {
   line = try input.read_line()
-  reply = printf.replace_control_chars(unicode.words(line.utf8_lossy()).join(" "))
-  if reply.equals_no_case_ascii("quit") { none } else { reply }
+  reply = names.tidied(line.utf8_lossy())
+  if names.key(reply) == "quit" { none } else { reply }
 }
 
 fn read_name(edit input: io.Reader) -> Text? {

@@ -1,0 +1,23 @@
+// How a name that a reader typed is shown, and when two of them count as the same.
+import printf
+import unicode
+
+fn is_visible(char: Char) -> Bool { not unicode.is_default_ignorable(char) }
+
+// The words that can be seen, one space apart and safe to print. An invisible character inside a
+// word stays, since it may join an emoji or shape a letter.
+pub fn tidied(typed: Str) -> Text {
+  unicode.words(typed)
+    .map(word => printf.replace_control_chars(word))
+    .filter(word => word.chars.any(is_visible))
+    .join(" ")
+}
+
+// Leaves out what a reader wouldn't count as a difference between tidied names: capitals, how an
+// accent was typed, and characters that can't be seen.
+pub fn key(name: Str) -> Text { simplified(unicode.name_key(name)) }
+
+fn simplified(folded: Str) -> Text {
+  // Leaving a character out may put an accent next to its letter.
+  unicode.nfc(Text.from_chars(folded.chars.filter(is_visible)))
+}
