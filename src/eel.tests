@@ -19,6 +19,11 @@ test "capitals, and how an accent was typed, don't change the eel" (seed: Int) {
   expect Eel.new(retyped, seed) == Eel { ..Eel.new(name, seed), name: retyped }
 }
 
+test "a Turkish name brings the same eel in capitals" {
+  (name, retyped) = each(("Işık", "IŞIK"), ("ipek", "İPEK"))
+  expect Eel.new(retyped, 7).farewell == Eel.new(name, 7).farewell
+}
+
 test "another name or another seed brings another farewell" {
   by_name = List.filled_by(40, number => verse_of("Eel {number}", 7))
   by_seed = List.filled_by(40, seed => verse_of("Gerald", seed))
