@@ -23,7 +23,8 @@
 - The haul is one eel's long words, in lower case, with repeats, under a heading that counts them.
   It doesn't add up over a session.
 - Names bring the same eel if they differ only in capitals, in how much space is around their words,
-  in how an accent was typed, or in invisible characters such as a zero-width space.
+  in how an accent was typed, or in invisible characters such as a zero-width space. For the sake
+  of Turkish capitals, i is the same letter with or without its dot.
 - A name is never part of either poem, so the trap doesn't touch it.
 - A blank or invisible name is asked for again. No eel can be named "quit", in any capitals.
 - Any line but `quit` sends the verse. Quitting or ending the input there leaves it unsent.

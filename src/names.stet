@@ -2,6 +2,9 @@
 import printf
 import unicode
 
+const dotless_i: Char = '\u{131}'
+const dot_above: Char = '\u{307}'
+
 fn is_visible(char: Char) -> Bool { not unicode.is_default_ignorable(char) }
 
 // The words that can be seen, one space apart and safe to print. An invisible character inside a
@@ -18,6 +21,14 @@ pub fn tidied(typed: Str) -> Text {
 pub fn key(name: Str) -> Text { simplified(unicode.name_key(name)) }
 
 fn simplified(folded: Str) -> Text {
-  // Leaving a character out may put an accent next to its letter.
-  unicode.nfc(Text.from_chars(folded.chars.filter(is_visible)))
+  var simple = ""
+  for char in unicode.nfd(folded).chars {
+    // Turkish pairs I with ı and İ with i, and English I with i, so all four have to be one letter.
+    if char == dot_above and simple.ends_with("i") { continue }
+    if is_visible(char) {
+      simple.push_char(if char == dotless_i { 'i' } else { char })
+    }
+  }
+
+  unicode.nfc(simple)
 }

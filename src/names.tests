@@ -6,6 +6,7 @@ test "a tidied name has no stray spaces, and keeps its emoji whole" {
 test "an ordinary name's key is just its lower case" {
   expect key("Sir GERALD") == "sir gerald"
   expect key("Zoe\u{308}") == "zo\u{eb}"
+  expect key("Żaneta") == "żaneta"
 }
 
 test "no letter of any alphabet makes another name by changing its case" {
