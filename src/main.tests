@@ -1,4 +1,5 @@
 // These tests run the real main on a simulated machine, and read only what it prints.
+import unicode
 import server/scenarios { becomes_true, run_command, start_command }
 
 fn with_program(scene: fn()) { scenarios.run(main, autostart: false, scene) }
@@ -164,6 +165,14 @@ test "quit is understood in any capitals, and with spaces around it" with scenar
     quit = each("QUIT", " qUit\t\r")
     expect session(7, "{quit}\nMaud\n\n") == session(7, "")
     expect session(7, "Maud\n{quit}\nGerald\n\n") == session(7, "Maud\n")
+  })
+}
+
+test "the narration fits a terminal, though a name's letters are wide" (seed: Int) with scenarios {
+  with_program(() => {
+    name = each("Unagi うなぎ ウナギ 鰻", "うなぎ ".repeat(20), "\u{1f41f} ".repeat(40))
+    rows = session(seed, "{name}\n\n").lines().map(row => copy row)
+    expect rows.filter(row => unicode.display_width(row) > 76) == []
   })
 }
 
