@@ -28,5 +28,6 @@
 - A name is never part of either poem, so the trap doesn't touch it.
 - A blank or invisible name is asked for again. No eel can be named "quit", in any capitals.
 - Any line but `quit` sends the verse. Quitting or ending the input there leaves it unsent.
+- The narration wraps at 76 columns of the screen. A wider word in a name is left whole.
 - Control characters and invalid UTF-8 in a name are shown as U+FFFD.
 - A seed is any 64-bit signed whole number. A bad option exits with 2, and unreadable input with 1.

@@ -1,4 +1,5 @@
 // All that the program says. Each passage is a list of whole lines.
+import unicode
 import unicode/wrapping
 import ./eel { Eel }
 import ./page { Page, width }
@@ -6,7 +7,7 @@ import ./page { Page, width }
 const channel = "~~~~~~~~~~~~~~~~~~~~~~~~~~~~~~~~~<XXXXXXXX> ~  ~   ~    ~     ~      ~"
 
 fn wrapped(text: Str) -> List<Text> {
-  wrapping.at_spaces(text, F64(width), word => F64(word.char_count()))
+  wrapping.at_spaces(text, F64(width), word => F64(unicode.display_width(word)))
 }
 
 // Puts a blank line before each paragraph.
