@@ -17,6 +17,7 @@ test "an apostrophe isn't a letter, and stays in its word" {
 test "a small line starts with a capital, and a question stays one" {
   expect downstream("Frankly, will you wave banners?") == "Will you wave?"
   expect downstream("Will you wave banners!?") == "Will you wave?"
+  expect downstream("Will you wave banners?!") == "Will you wave?"
 }
 
 test "a word that's caught twice is in the haul twice" {
