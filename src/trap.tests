@@ -20,6 +20,13 @@ test "a small line starts with a capital, and a question stays one" {
   expect downstream("Will you wave banners?!") == "Will you wave?"
 }
 
+test "other marks around a question mark neither hide it nor stand in for it" {
+  others = ["", ",", ";", ":", ".", "!", "!!", "..."]
+  (before, after) = (each(others), each(others))
+  expect downstream("Will you wave banners{before}?{after}") == "Will you wave?"
+  expect downstream("You will wave banners{before}{after}") == "You will wave."
+}
+
 test "a word that's caught twice is in the haul twice" {
   expect sift([Line.parse("Never go"), Line.parse("never, never stay")]).haul
     == ["Never", "never", "never"]
