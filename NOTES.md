@@ -4,7 +4,8 @@
 - **How long is a long word?** The spec's example lets "miss" through and catches "never", so the
   trap holds words of five letters or more.
 - **Do capitals and punctuation count as part of a word?** They're taken not to. Each small line
-  starts with a capital, and ends with a full stop, or a question mark if the large line did.
+  starts with a capital, and ends with a full stop, or a question mark if one follows the large
+  line's last word.
 - **Is an apostrophe a letter?** It's taken to stay in its word without counting, so "won't" gets
   through and "mustn't" is caught.
 

@@ -39,9 +39,7 @@ pub fn Line.parse(written: Str) -> Line {
   Line { words: written.words().map(word => Word.parse(word)) }
 }
 
-pub fn Line.is_question(self) -> Bool {
-  @words.last() is some(word) and word.punctuation.ends_with("?")
-}
+pub fn Line.is_question(self) -> Bool { @words.last() is some(word) and word.punctuation.has('?') }
 
 fn Word.text(self) -> Text {
   claim words_in(result) == [@spelling.bytes.lower_ascii()]
