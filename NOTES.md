@@ -18,7 +18,8 @@
 6. The joke is on the eel. The families are skilled engineers, with no invented lore or language.
 
 ## Other rules
-- A farewell is four couplets, and no two of its lines end on the same word.
+- A farewell is four couplets. One takes credit for the channel, and the last is a parting. No two
+  of its lines end on the same word.
 - A word of a poem is the letters A to Z, with any apostrophes inside it, and may be followed by
   `, ; : . ! ?`. A poem has no dashes, quotation marks, digits or accents.
 - The haul is one eel's long words, in lower case, with repeats, under a heading that counts them.

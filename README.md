@@ -37,6 +37,7 @@ apostrophes, and is compared without its capitals.
 **Proved,** of any name and seed:
 - A farewell is four whole couplets from the phrasebook, with one of the allowed words in each gap.
   So the tests of the phrasebook, below, cover every eel.
+- One of those couplets is from the list about the channel, and the last is from the partings.
 - Making an eel reads nothing but its name and the seed. Two names bring the same scene, title and
   farewell if Stet's `unicode.name_key` takes them for the same name.
 

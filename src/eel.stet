@@ -62,13 +62,15 @@ const outlines: List<[Theme; 4]> = [
   [:home, :channel, :sea, :parting],
 ]
 
-// Whether the phrasebook can make these two lines together.
-spec fn is_couplet(first: Line, second: Line) -> Bool {
-  any theme: Theme {
-    any couplet in theme.couplets() {
-      couplet.first.can_make(first) and couplet.second.can_make(second)
-    }
+// Whether a couplet on this theme can make these two lines together.
+spec fn is_about(theme: Theme, first: Line, second: Line) -> Bool {
+  any couplet in theme.couplets() {
+    couplet.first.can_make(first) and couplet.second.can_make(second)
   }
+}
+
+spec fn is_couplet(first: Line, second: Line) -> Bool {
+  any theme: Theme { is_about(theme, first, second) }
 }
 
 // The phrasebook's tests try every line that it can make, so they cover any such farewell.
@@ -76,8 +78,16 @@ spec fn is_four_couplets(lines: [Line]) -> Bool {
   lines.size == 8 and every at in 0..4 { is_couplet(lines[2 * at], lines[2 * at + 1]) }
 }
 
+// Every eel takes credit for the route, and says goodbye last.
+spec fn claims_channel_and_parts(lines: [Line]) -> Bool {
+  lines.size == 8
+    and is_about(:parting, lines[6], lines[7])
+    and any at in 0..3 { is_about(:channel, lines[2 * at], lines[2 * at + 1]) }
+}
+
 fn compose_farewell(edit dealer: Dealer) -> List<Line> {
   claim is_four_couplets(result)
+  claim claims_channel_and_parts(result)
 
   outline = dealer.pick(outlines)
   var chosen = List<Couplet>()
@@ -94,12 +104,14 @@ fn compose_farewell(edit dealer: Dealer) -> List<Line> {
     invariant lines.size == 2 * at
 
     // Each couplet's lines go in side by side, which is what makes the farewell rhyme.
-    invariant every done in 0..at { is_couplet(lines[2 * done], lines[2 * done + 1]) }
+    invariant every done in 0..at {
+      is_about(outline[done], lines[2 * done], lines[2 * done + 1])
+    }
 
     first = dealer.fill(couplet.first)
     second = dealer.fill(couplet.second)
     prove outline[at].couplets().has(couplet)
-    prove is_couplet(first, second)
+    prove is_about(outline[at], first, second)
     lines.push(first)
     lines.push(second)
   }
@@ -110,6 +122,7 @@ fn compose_farewell(edit dealer: Dealer) -> List<Line> {
 // With no ports, this can't depend on the clock, on chance or on the eels that came before.
 pub fn Eel.new(name: Str, seed: Int) -> Eel uses nothing {
   claim is_four_couplets(result.farewell)
+  claim claims_channel_and_parts(result.farewell)
 
   var dealer = Dealer.new(random.new(fnv.hash_64("{seed} {names.key(name)}")))
   Eel {
