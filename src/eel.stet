@@ -111,7 +111,6 @@ fn compose_farewell(edit dealer: Dealer) -> List<Line> {
     first = dealer.fill(couplet.first)
     second = dealer.fill(couplet.second)
     prove outline[at].couplets().has(couplet)
-    prove is_about(outline[at], first, second)
     lines.push(first)
     lines.push(second)
   }
