@@ -8,6 +8,14 @@
   line's last word.
 - **Is an apostrophe a letter?** It's taken to stay in its word without counting, so "won't" gets
   through and "mustn't" is caught.
+- **May the poems call the families just "they"?** They do, and rely on the scene above to say who
+  that is. But "Historians claim they laid each rock with care" can be read as crediting the
+  historians, or as doubting the families. It could name the builders instead.
+- **Is "They see into my head" invented lore?** It's taken as a figure of speech for knowing eels
+  well, as is "They can tell the lake when to flow". But the small poem is the honest one, so a
+  reader may take them at their word. Either couplet could be dropped.
+- **Must an eel keep to one home and one friend?** It needn't. Fewer than one in a hundred speak of
+  both "my pool" and "my hole", or the like, and one may love a duck and then a frog.
 
 ## Rules that must always hold
 1. The small poem is exactly the short words of the large one, in their order.

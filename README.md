@@ -53,7 +53,8 @@ quotation mark is refused. A bank's words are checked in the same way as the pro
   one with test/slippy.txt byte for byte.
 - That capitals, extra spaces, invisible characters and how an accent was typed make no difference
   to a name, and that a whole eel comes back after other eels and in another run.
-- The conversation and the exit codes, and that no two lines of a farewell end on the same word.
+- The conversation and the exit codes, that the narration fits a terminal, and that no two lines of
+  a farewell end on the same word.
 - Metre (anapaestic tetrameter), rhyme, and "a" or "an", in every line that the couplets can make.
   The lists of stresses and rhymes are written by hand.
 

@@ -29,5 +29,5 @@ pub fn Bank.words(self) -> List<Spelling> {
   }
 }
 
-// An eel has one home and one friend, however often it brings them up.
+// Such a bank gives one word for a whole poem, though a couplet may spell out another, like "pool".
 pub fn Bank.is_personal(self) -> Bool { self is :home | :friend }
