@@ -39,5 +39,6 @@
 - A blank or invisible name is asked for again. No eel can be named "quit", in any capitals.
 - Any line but `quit` sends the verse. Quitting or ending the input there leaves it unsent.
 - The narration wraps at 76 columns of the screen. A wider word in a name is left whole.
-- Control characters and invalid UTF-8 in a name are shown as U+FFFD.
+- Control characters, direction marks and invalid UTF-8 in a name are shown as U+FFFD, and so don't
+  count as invisible.
 - A seed is any 64-bit signed whole number. A bad option exits with 2, and unreadable input with 1.
