@@ -1,21 +1,7 @@
 # Notes
 
 ## Open questions about the spec
-- **How long is a long word?** The spec's example lets "miss" through and catches "never", so the
-  trap holds words of five letters or more.
-- **Do capitals and punctuation count as part of a word?** They're taken not to. Each small line
-  starts with a capital, and ends with a full stop, or a question mark if one follows the large
-  line's last word.
-- **Is an apostrophe a letter?** It's taken to stay in its word without counting, so "won't" gets
-  through and "mustn't" is caught.
-- **May the poems call the families just "they"?** They do, and rely on the scene above to say who
-  that is. But "Historians claim they laid each rock with care" can be read as crediting the
-  historians, or as doubting the families. It could name the builders instead.
-- **Is "They see into my head" invented lore?** It's taken as a figure of speech for knowing eels
-  well, as is "They can tell the lake when to flow". But the small poem is the honest one, so a
-  reader may take them at their word. Either couplet could be dropped.
-- **Must an eel keep to one home and one friend?** It needn't. Fewer than one in a hundred speak of
-  both "my pool" and "my hole", or the like, and one may love a duck and then a frog.
+None.
 
 ## Rules that must always hold
 1. The small poem is exactly the short words of the large one, in their order.
@@ -24,8 +10,16 @@
 4. The large poem rhymes and scans.
 5. The same name and seed bring back the same eel, whichever eels came before it.
 6. The joke is on the eel. The families are skilled engineers, with no invented lore or language.
+   A small line says of them only what a skilled person can do, and never hints at powers, even as
+   a figure of speech.
 
 ## Other rules
+- A long word has five letters or more.
+- Capitals and punctuation are no part of a word. A small line starts with a capital and ends with a
+  full stop, or with a question mark if one follows the large line's last word.
+- An apostrophe stays in its word and isn't counted as a letter.
+- The poems may call the families "they", since the scene above says who that is.
+- An eel may speak of more than one home, and of more than one friend.
 - A farewell is four couplets. One takes credit for the channel, and the last is a parting. No two
   of its lines end on the same word.
 - A word of a poem is the letters A to Z, with any apostrophes inside it, and may be followed by
