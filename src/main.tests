@@ -31,6 +31,13 @@ test "the README's eel is printed exactly as it was proofread" with scenarios {
   with_program(() => { expect session(7, "Slippy\n\n") == slippy })
 }
 
+// More whole sittings, as the owner gave them.
+const percival: Str = embed "../test/sittings/percival.txt"
+
+test "an eel with no reworded line is as it always was" with scenarios {
+  with_program(() => { expect session(70, "Percival\n\nquit\n") == percival })
+}
+
 // What should be said about one eel, apart from where the lines break.
 fn expected_turn(name: Str, seed: Int) -> Text {
   speaker = Eel.new(name, seed)
