@@ -33,9 +33,14 @@ test "the README's eel is printed exactly as it was proofread" with scenarios {
 
 // More whole sittings, as the owner gave them.
 const percival: Str = embed "../test/sittings/percival.txt"
+const nigel: Str = embed "../test/sittings/nigel.txt"
 
 test "an eel with no reworded line is as it always was" with scenarios {
   with_program(() => { expect session(70, "Percival\n\nquit\n") == percival })
+}
+
+test "the care in laying each rock is credited to the engineers" with scenarios {
+  with_program(() => { expect session(12, "Nigel\n\n") == nigel })
 }
 
 // What should be said about one eel, apart from where the lines break.

@@ -28,7 +28,7 @@ x/x   detractors discreetly escorting excepting exerting idea immortal including
 x/x   pacific politely proceeding processions proclaiming reciting remaining resembling
 x/x   strategic surpassing tremendous whatever whoever
 xx/   disregard engineers
-x/xx  contemptible deplorable especially exceptional extinguishes forgettable historians
+x/xx  contemptible deplorable especially exceptional extinguishes forgettable
 x/xx  illustrious impeccable imperial inadequate incessantly incredible inferior magnificent
 x/xx  meticulous obliterates parochial phenomenal preposterous regrettable remembering
 x/xx  respectable ridiculous spectacular superlative unparalleled unspeakable

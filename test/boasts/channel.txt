@@ -4,7 +4,7 @@ I just swam; several channels politely began.
 Engineers? They could hardly have led me this way;
 I would certainly never just do as they say.
 
-Historians claim they laid each rock with care;
+Superb engineers! They laid each rock with care;
 I did not merely help, having furnished their flair.
 
 I have no small idea what this weir is for.
