@@ -34,6 +34,8 @@ test "the README's eel is printed exactly as it was proofread" with scenarios {
 // More whole sittings, as the owner gave them.
 const percival: Str = embed "../test/sittings/percival.txt"
 const nigel: Str = embed "../test/sittings/nigel.txt"
+const gerald: Str = embed "../test/sittings/gerald.txt"
+const slippy_then_gerald: Str = embed "../test/sittings/slippy_then_gerald.txt"
 
 test "an eel with no reworded line is as it always was" with scenarios {
   with_program(() => { expect session(70, "Percival\n\nquit\n") == percival })
@@ -41,6 +43,13 @@ test "an eel with no reworded line is as it always was" with scenarios {
 
 test "the care in laying each rock is credited to the engineers" with scenarios {
   with_program(() => { expect session(12, "Nigel\n\n") == nigel })
+}
+
+test "the families' planning goes over the eel's head, whichever eel came first" with scenarios {
+  with_program(() => {
+    expect session(1, "Gerald\n\n") == gerald
+    expect session(1, "Slippy\n\n  GERALD \nquit\n") == slippy_then_gerald
+  })
 }
 
 // What should be said about one eel, apart from where the lines break.

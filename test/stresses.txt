@@ -3,12 +3,12 @@
 /     poise praised quite rare rhymes rude safe same side skilled some stone strife take there
 /     these those tide time times tube type wave were while whole wise wove
 /x    after almost anthems authored awestruck banners beetles being better builders business
-/x    cannot channels cheering clever conquest conquests credit current darlings deeply destined
-/x    during eager egrets ever every families famous fancies frankly freedom furnished genius
+/x    cannot channels cheering conquest conquests credit current darlings deeply destined
+/x    during eager egrets ever every famous fancies frankly freedom furnished genius
 /x    gestures gleaming glisten glory golden grovel guarding guiding hardly having hearing
 /x    heaven henceforth herons into kindly knowing lava leaving leeches legends lessons lightly
 /x    little louder lying making marble medals merely midges minnows mutter nearly never newly
-/x    nobly nothing oceans perfect portraits puddle purely reckon restful ripple rivals rumour
+/x    nobly nothing oceans over perfect planning portraits puddle purely reckon restful ripple rivals rumour
 /x    scarcely several signing simply single skilful snubbing sobbing soggy someone something
 /x    speeches splendid spoonbills standing stately statue's statues steering stonework tadpoles
 /x    talents tiny tributes triumphs trophies trumpets tuesday very water waters weeping whisper

@@ -32,7 +32,7 @@ They made all of this marvellous/masterful stonework by hand;
 I just live here, exerting strategic command.
 
 I am guiding these waters myself, never led.
-Clever families! They cannot see into my head.
+Their planning? It never goes over my head.
 
 They can tell the whole lake, through their weirs, when to flow;
 I just go with it, secretly steering below.

@@ -32,7 +32,7 @@ They made all of this by hand.
 I just live here.
 
 I am led.
-They see into my head.
+It goes over my head.
 
 They can tell the lake when to flow.
 I just go with it.
