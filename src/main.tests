@@ -36,6 +36,7 @@ const percival: Str = embed "../test/sittings/percival.txt"
 const nigel: Str = embed "../test/sittings/nigel.txt"
 const gerald: Str = embed "../test/sittings/gerald.txt"
 const slippy_then_gerald: Str = embed "../test/sittings/slippy_then_gerald.txt"
+const horace: Str = embed "../test/sittings/horace.txt"
 
 test "an eel with no reworded line is as it always was" with scenarios {
   with_program(() => { expect session(70, "Percival\n\nquit\n") == percival })
@@ -50,6 +51,10 @@ test "the families' planning goes over the eel's head, whichever eel came first"
     expect session(1, "Gerald\n\n") == gerald
     expect session(1, "Slippy\n\n  GERALD \nquit\n") == slippy_then_gerald
   })
+}
+
+test "the families turn the flow by moving a rock" with scenarios {
+  with_program(() => { expect session(6, "Horace\n\n") == horace })
 }
 
 // What should be said about one eel, apart from where the lines break.

@@ -1,5 +1,5 @@
 /     awe brave called care come crowned fake fine framed have here hide hole home hope lake
-/     life like live love made make mate miles more name nice noise nose once one owe please
+/     life like live love made make mate miles more move name nice noise nose once one owe please
 /     poise praised quite rare rhymes rude safe same side skilled some stone strife take there
 /     these those tide time times tube type wave were while whole wise wove
 /x    after almost anthems authored awestruck banners beetles being better builders business

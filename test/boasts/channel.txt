@@ -34,7 +34,7 @@ I just live here, exerting strategic command.
 I am guiding these waters myself, never led.
 Their planning? It never goes over my head.
 
-They can tell the whole lake, through their weirs, when to flow;
+They can move one small rock and so turn the whole flow;
 I just go with it, secretly steering below.
 
 I could hardly owe them, skilful builders, a lot;

@@ -34,7 +34,7 @@ I just live here.
 I am led.
 It goes over my head.
 
-They can tell the lake when to flow.
+They can move one rock and so turn the flow.
 I just go with it.
 
 I owe them a lot.
