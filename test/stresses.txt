@@ -8,11 +8,12 @@
 /x    gestures gleaming glisten glory golden grovel guarding guiding hardly having hearing
 /x    heaven henceforth herons into kindly knowing lava leaving leeches legends lessons lightly
 /x    little louder lying making marble medals merely midges minnows mutter nearly never newly
-/x    nobly nothing oceans over perfect planning portraits puddle purely reckon restful ripple rivals rumour
-/x    scarcely several signing simply single skilful snubbing sobbing soggy someone something
-/x    speeches splendid spoonbills standing stately statue's statues steering stonework tadpoles
-/x    talents tiny tributes triumphs trophies trumpets tuesday very water waters weeping whisper
-/x    wholesome wholly willing winter's winters witness worshipped yabbies
+/x    nobly nothing oceans over perfect planning portraits puddle purely reckon restful
+/x    ripple rivals rumour scarcely several signing simply single skilful snubbing sobbing soggy
+/x    someone something speeches splendid spoonbills standing stately statue's statues
+/x    steering stonework tadpoles talents tiny tributes triumphs trophies trumpets tuesday very
+/x    water waters weeping whisper wholesome wholly willing winter's winters witness
+/x    worshipped yabbies
 x/    about adieu adores again alack allege along aloof amazed among applaud applause ashamed
 x/    attend away before began begone behind behold below command comply declaim delay depart
 x/    dismiss downstream encore excel farewell goodbye hooray implored impressed inform inspire
