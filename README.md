@@ -50,7 +50,8 @@ quotation mark is refused. A bank's words are checked in the same way as the pro
 **Only tested:**
 - That those rows are what's printed, with the right capitals and punctuation, and that nothing else
   is said but the narration. Generated sittings are compared with a plain model word for word, and
-  one with test/slippy.txt byte for byte.
+  six with test/slippy.txt and test/sittings/ byte for byte.
+- That a name and seed go on bringing the same eel as the program changes, by a checksum of 2,000.
 - That capitals, extra spaces, invisible characters and how an accent was typed make no difference
   to a name, and that a whole eel comes back after other eels and in another run.
 - The conversation and the exit codes, that the narration fits a terminal, and that no two lines of
@@ -75,4 +76,7 @@ Write it in src/couplets/, where `sad/shy` means either word, and `$drab` means 
 bank in src/vocabulary.stet. Put it at the same place in test/boasts/, with its banks spelled out,
 and read it with each choice. Put what it means in test/meanings/, and its new words in
 test/stresses.txt and test/rhymes.txt. New couplets change which eel a name brings, so the example
-above, test/slippy.txt and test/session.sh may need to change too.
+above, test/slippy.txt, test/sittings/ and test/session.sh may need to change too.
+
+To reword a line and leave the rest of every eel alone, keep its number of words, its choices in
+their places and its last word. Each word uses up a random number, even where there's no choice.
