@@ -1,17 +1,23 @@
 # Notes
 
 ## Open questions about the spec
-None.
+- Which marks make a reader's line a question? The eels only use `?`. Since a verse may be in any
+  alphabet, the wide `？` and the Arabic `؟` count too, and come downstream as `?`.
+- Is a direction mark in a verse invisible, or a control character? It's taken as invisible, so it's
+  dropped and doesn't part a word. In a name or a command it still counts, as below.
 
 ## Rules that must always hold
-1. The small poem is exactly the short words of the large one, in their order.
+1. The small poem is exactly the short words of the large one, in their order. A reader's large
+   poem is the lines that they kept.
 2. The haul is every other word. None is lost, and none is made up.
-3. Both poems are grammatical.
-4. The large poem rhymes and scans.
-5. The same name and seed bring back the same eel, whichever eels came before it.
+3. Both of an eel's poems are grammatical.
+4. An eel's large poem rhymes and scans.
+5. The same name and seed bring back the same eel, whichever eels or verses came before it.
 6. The joke is on the eel. The families are skilled engineers, with no invented lore or language.
-   A small line says of them only what a skilled person can do, and never hints at powers, even as
-   a figure of speech.
+   An eel's small line says of them only what a skilled person can do, such as reading an animal,
+   and never hints at powers, even as a figure of speech.
+7. It's the same trap: an eel's farewell, typed in as a verse, gives that eel's small poem and haul
+   byte for byte.
 
 ## Other rules
 - A long word has five letters or more.
@@ -22,17 +28,27 @@ None.
 - An eel may speak of more than one home, and of more than one friend.
 - A farewell is four couplets. One takes credit for the channel, and the last is a parting. No two
   of its lines end on the same word.
-- A word of a poem is the letters A to Z, with any apostrophes inside it, and may be followed by
-  `, ; : . ! ?`. A poem has no dashes, quotation marks, digits or accents.
-- The haul is one eel's long words, in lower case, with repeats, under a heading that counts them.
+- An eel's word is the letters A to Z, with any apostrophes inside it, and may be followed by
+  `, ; : . ! ?`. An eel's poem has no dashes, quotation marks, digits or accents.
+- The haul is one verse's long words, in lower case, with repeats, under a heading that counts them.
   It doesn't add up over a session.
 - Names bring the same eel if they differ only in capitals, in how much space is around their words,
   in how an accent was typed, or in invisible characters such as a zero-width space. For the sake
   of Turkish capitals, i is the same letter with or without its dot.
 - A name is never part of either poem, so the trap doesn't touch it.
-- A blank or invisible name is asked for again. No eel can be named "quit", in any capitals.
-- Any line but `quit` sends the verse. Quitting or ending the input there leaves it unsent.
+- A blank or invisible name is asked for again. No eel can be named "quit" or "write", in any
+  capitals.
+- Any line but `quit` sends an eel's verse. Quitting or ending the input there leaves it unsent.
 - The narration wraps at 76 columns of the screen. A wider word in a name is left whole.
 - Control characters, direction marks and invalid UTF-8 in a name are shown as U+FFFD, and so don't
   count as invisible.
+- A command is matched as names are, so capitals, spaces around it and invisible characters don't
+  matter. Within a verse, `write` is just a line of it.
+- In a reader's verse, letters and digits are Unicode's letters and decimal digits, so `²`, `½` and
+  `Ⅷ` part words. A Korean syllable is one letter, however it was typed.
+- An accent is any combining mark, including an Indic vowel sign, or a half-width kana's voicing
+  mark. One that follows no letter or digit parts words.
+- Only a line feed ends a line of a verse. A lone carriage return just parts words.
+- A small line that starts with a digit, or in an alphabet with no capitals, gets no capital. A
+  ligature there is spelled out, so "ﬁn" becomes "Fin".
 - A seed is any 64-bit signed whole number. A bad option exits with 2, and unreadable input with 1.
