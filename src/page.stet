@@ -4,7 +4,7 @@ part proofs/page
 
 import ./reading { letters, words_in }
 import ./trap
-import ./verse { Line, Spelling, Word }
+import ./verse { Line, Word }
 
 pub const width = 76
 const indent = "    "
@@ -25,7 +25,7 @@ fn indented(text: Str) -> Text {
 }
 
 // Lists the words with commas between them, in as few rows as they fit.
-fn haul_rows(words: [Spelling]) -> List<Text> {
+fn haul_rows(words: [Text]) -> List<Text> {
   claim result.flat_map(row => words_in(row)) == words.map(word => word.bytes.lower_ascii())
   claim every row in result { has_no_capitals(row) }
 
@@ -73,11 +73,12 @@ pub fn typeset(farewell: [Line]) -> Page {
       + decimal_with_commas(long_words.size)
       + if long_words.size == 1 { " long word:" } else { " long words:" }
 
-  sifted = trap.sift(farewell)
+  sifted = trap.sift(farewell.map(line => line.bare()))
   large = farewell.map(line => indented(line.text()))
   prove every at, line in farewell {
-    short_words_in(large[at]) == trap.short_words(line).map(word => word.bytes.lower_ascii())
-      and long_words_in(large[at]) == trap.long_words(line).map(word => word.bytes.lower_ascii())
+    short_words_in(large[at]) == trap.short_words(line.bare()).map(word => word.bytes.lower_ascii())
+      and long_words_in(large[at])
+        == trap.long_words(line.bare()).map(word => word.bytes.lower_ascii())
   } by {
     case_leaves_sorting_alone(line.words)
   }

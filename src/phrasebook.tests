@@ -81,7 +81,7 @@ test "every line comes out of the trap as the sentence that was meant" {
   meant = patterns(meanings(theme))
   expect boasts.size == meant.size
   for at, boast in boasts {
-    downstream = trap.sift(every_line(boast)).poem.map(line => line.text())
+    downstream = trap.sift(every_line(boast).map(line => line.bare())).poem.map(line => line.text())
     expect Set.of(downstream) == Set.of(every_line(meant[at]).map(line => line.text()))
   }
 }
@@ -101,13 +101,14 @@ expect has_wrong_article("I am a eel.") and has_wrong_article("An duck")
 
 test "in both poems, a and an suit the word that follows" {
   lines = patterns(each(Theme.all).couplets()).flat_map(boast => every_line(boast))
-  texts = lines.map(line => line.text()) + trap.sift(lines).poem.map(line => line.text())
+  texts = lines.map(line => line.text())
+    + trap.sift(lines.map(line => line.bare())).poem.map(line => line.text())
   expect texts.filter(text => has_wrong_article(text)) == []
 }
 
 test "every line loses a word to the trap, and fits a terminal" {
   for line in patterns(each(Theme.all).couplets()).flat_map(boast => every_line(boast)) {
-    expect trap.sift([line]).haul.size > 0
+    expect trap.sift([line.bare()]).haul.size > 0
     expect line.text().size <= 72
   }
 }

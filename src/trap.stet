@@ -1,43 +1,44 @@
 // The woven trap, which holds back long words and lets the little ones through.
-import ./reading { letters, words_in }
-import ./verse { Line, Spelling, Word }
+import ./alphabet { capitalized, letter_count }
+import ./reading { is_word, words_in }
+import ./verse { BareLine }
 
 // The most letters that fit through the weave: "miss" does, and "never" doesn't.
 const mesh = 4
 
 // A line of the small poem. The large line's punctuation doesn't come with it.
-pub data SmallLine { words: List<Spelling>, is_question: Bool }
+pub data SmallLine { words: List<Text>, is_question: Bool }
 
-pub data Sifted { poem: List<SmallLine>, haul: List<Spelling> }
+pub data Sifted { poem: List<SmallLine>, haul: List<Text> }
 
-pub spec fn short_words(line: Line) -> [Spelling] {
-  line.words.filter(word => letters(word.spelling) <= 4).map(word => word.spelling)
+pub spec fn short_words(line: BareLine) -> [Text] {
+  line.words.filter(word => letter_count(word) <= 4)
 }
 
-pub spec fn long_words(line: Line) -> [Spelling] {
-  line.words.filter(word => letters(word.spelling) >= 5).map(word => word.spelling)
+pub spec fn long_words(line: BareLine) -> [Text] {
+  line.words.filter(word => letter_count(word) >= 5)
 }
 
-fn slips_through(word: Word) -> Bool {
-  claim result == (letters(word.spelling) <= 4)
+fn slips_through(word: Str) -> Bool {
+  claim result == (letter_count(word) <= 4)
 
-  word.spelling.bytes.count(byte => byte.is_letter()) <= mesh
+  letter_count(word) <= mesh
 }
 
-fn let_through(line: Line) -> SmallLine {
+fn let_through(line: BareLine) -> SmallLine {
   claim result.words == short_words(line)
 
-  words = line.words.filter(word => slips_through(word)).map(word => word.spelling)
-  SmallLine { words, is_question: line.is_question() }
+  words = line.words.filter(word => slips_through(word))
+  SmallLine { words, is_question: line.is_question }
 }
 
-fn hold_back(line: Line) -> List<Spelling> {
+fn hold_back(line: BareLine) -> List<Text> {
   claim result == long_words(line)
 
-  line.words.filter(word => not slips_through(word)).map(word => word.spelling)
+  line.words.filter(word => not slips_through(word))
 }
 
-pub fn sift(lines: [Line]) -> Sifted {
+pub fn sift(lines: [BareLine]) -> Sifted {
   // Each small line is exactly the short words of its large line, in order.
   claim result.poem.size == lines.size
   claim every at in 0..lines.size { result.poem[at].words == short_words(lines[at]) }
@@ -56,14 +57,18 @@ pub fn sift(lines: [Line]) -> Sifted {
 }
 
 pub fn SmallLine.text(self) -> Text {
-  claim words_in(result) == @words.map(word => word.bytes.lower_ascii())
+  claim if @words.all(word => is_word(word)) {
+    words_in(result) == @words.map(word => word.bytes.lower_ascii())
+  }
+
+  if @words.is_empty() { return "~" }
 
   prove every word in @words { words_in(word) == [word.bytes.lower_ascii()] } by {
     reading.word_reads_as_itself(word)
   }
 
   proof reading.spaces_keep_words(@words, @words.map(word => word.bytes.lower_ascii()))
-  sentence = verse.capitalized(@words.join(" "))
+  sentence = capitalized(@words.join(" "))
   stop = if @is_question { "?" } else { "." }
   proof reading.gap_adds_no_word(sentence, stop)
   sentence + stop

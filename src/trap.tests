@@ -1,9 +1,12 @@
-fn downstream(written: Str) -> Text { sift([Line.parse(written)]).poem[0].text() }
+import ./verse { Line }
+
+fn downstream(written: Str) -> Text { sift([Line.parse(written).bare()]).poem[0].text() }
 
 test "the spec's example" {
   written = "I certainly never miss my miserable provincial mud"
   expect downstream(written) == "I miss my mud."
-  expect sift([Line.parse(written)]).haul == ["certainly", "never", "miserable", "provincial"]
+  expect sift([Line.parse(written).bare()]).haul
+    == ["certainly", "never", "miserable", "provincial"]
 }
 
 test "punctuation doesn't make a word long, and doesn't go downstream" {
@@ -28,6 +31,15 @@ test "other marks around a question mark neither hide it nor stand in for it" {
 }
 
 test "a word that's caught twice is in the haul twice" {
-  expect sift([Line.parse("Never go"), Line.parse("never, never stay")]).haul
+  expect sift([Line.parse("Never go").bare(), Line.parse("never, never stay").bare()]).haul
     == ["Never", "never", "never"]
+}
+
+test "words in any alphabet are measured by their letters, and not their bytes" {
+  sifted = sift([BareLine { words: ["прощай", "моё", "море", "10,000"], is_question: false }])
+  expect sifted.poem[0].text() == "Моё море." and sifted.haul == ["прощай", "10,000"]
+}
+
+test "a line whose words are all caught is a ripple, even if it was a question" {
+  expect downstream(each("Farewell, minnows!", "Really?")) == "~"
 }

@@ -1,15 +1,18 @@
 // A line of the large poem. Each word is kept apart from its punctuation, so that the trap
 // measures only the word.
+import ./alphabet { capitalized }
 import ./reading { words_in }
 
-// Letters, which may have apostrophes among them. The trap couldn't measure anything else: it would
-// take "sea-dog" for one word, and send a quotation mark downstream.
+// An eel's word is the letters A to Z, which may have apostrophes among them.
 pub type Spelling = Text where is_spelling(it)
 pub type Punctuation = Text where it.bytes.all(byte => is_mark(byte))
 
 pub data Word { spelling: Spelling, punctuation: Punctuation }
 pub data Line { words: List<Word> }
 pub data NotAWord { written: Text }
+
+// A line without its punctuation, in any alphabet. It's all that the trap needs.
+pub data BareLine { words: List<Text>, is_question: Bool }
 
 fn is_spelling(text: Str) -> Bool {
   text.size > 0
@@ -41,6 +44,10 @@ pub fn Line.parse(written: Str) -> Line {
 
 pub fn Line.is_question(self) -> Bool { @words.last() is some(word) and word.punctuation.has('?') }
 
+pub fn Line.bare(self) -> BareLine {
+  BareLine { words: @words.map(word => word.spelling), is_question: @is_question() }
+}
+
 fn Word.text(self) -> Text {
   claim words_in(result) == [@spelling.bytes.lower_ascii()]
 
@@ -57,20 +64,12 @@ pub fn Line.text(self) -> Text {
   capitalized(pieces.join(" "))
 }
 
-pub fn capitalized(text: Str) -> Text {
-  claim words_in(result) == words_in(text) by { reading.capitals_are_ignored(result, text) }
-
-  initial = text.first_bytes(1)
-  initial.upper_ascii() + text[initial.size..]
-}
-
 expect Word.parse("nobody's;") == Word { spelling: "nobody's", punctuation: ";" }
 expect Line.parse("behold!  I go, friends.").text() == "Behold! I go, friends."
 expect Line.parse("Will you wave?").is_question()
 expect not Line.parse("Wave? Never!").is_question()
-expect capitalized("") == ""
 
-test "a dash, a quotation mark or anything else that the trap can't measure is refused" {
+test "a dash, a quotation mark or anything else that an eel doesn't write is refused" {
   written = each(
     "sea-dog",
     "I - alas",

@@ -25,13 +25,13 @@ proof fn case_leaves_sorting_alone(words: [Word]) {
 proof fn haul_is_gathered(lines: [Line], rows: [Text]) {
   require lines.size == rows.size
   require every at, line in lines {
-    long_words_in(rows[at]) == trap.long_words(line).map(word => word.bytes.lower_ascii())
+    long_words_in(rows[at]) == trap.long_words(line.bare()).map(word => word.bytes.lower_ascii())
   }
 
   decreases lines.size
 
   claim rows.flat_map(row => long_words_in(row))
-    == lines.flat_map(line => trap.long_words(line)).map(word => word.bytes.lower_ascii())
+    == lines.flat_map(line => trap.long_words(line.bare())).map(word => word.bytes.lower_ascii())
 
   if lines.size > 0 {
     haul_is_gathered(lines[..lines.size - 1], rows[..rows.size - 1])

@@ -1,0 +1,38 @@
+// Letters, accents and capitals, in any alphabet.
+import unicode
+import ./reading { is_word, letters }
+
+pub fn counts_as_letter(char: Char) -> Bool {
+  (unicode.is_letter(char) or unicode.is_digit(char)) and not is_accent(char)
+}
+
+// Unicode files the two voicing marks of half-width kana under letters, though they're accents.
+pub fn is_accent(char: Char) -> Bool {
+  unicode.category(char) is :nonspacing_mark | :spacing_mark | :enclosing_mark
+    or char is '\u{ff9e}' | '\u{ff9f}'
+}
+
+pub fn letter_count(word: Str) -> Int {
+  claim if is_word(word) { result == letters(word) }
+
+  if word.is_ascii() {
+    return word.bytes.count(byte => byte.is_letter() or byte.is_digit())
+  }
+
+  // A Korean syllable may have been typed whole, or as two or three letters.
+  unicode.nfc(word).char_list().count(counts_as_letter)
+}
+
+pub fn capitalized(text: Str) -> Text {
+  initial = text.chars.first() else return ""
+  capital(initial) + text[initial.utf8_size()..]
+}
+
+fn capital(letter: Char) -> Text {
+  title = unicode.title_char(letter)
+  if not unicode.is_lower(title) { return "{title}" }
+
+  // A ligature such as ﬁ has no capital of its own, and has to be spelled out.
+  spelled = unicode.fold_full("{letter}").char_list()
+  "{unicode.title_char(spelled[0])}" + spelled[1..].map(char => "{char}").join("")
+}
