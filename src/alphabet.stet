@@ -2,6 +2,8 @@
 import unicode
 import ./reading { is_word, letters }
 
+pub fn is_visible(char: Char) -> Bool { not unicode.is_default_ignorable(char) }
+
 pub fn counts_as_letter(char: Char) -> Bool {
   (unicode.is_letter(char) or unicode.is_digit(char)) and not is_accent(char)
 }

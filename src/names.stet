@@ -1,11 +1,10 @@
 // How a name that a reader typed is shown, and when two of them count as the same.
 import printf
 import unicode
+import ./alphabet { is_visible }
 
 const dotless_i: Char = '\u{131}'
 const dot_above: Char = '\u{307}'
-
-fn is_visible(char: Char) -> Bool { not unicode.is_default_ignorable(char) }
 
 // The words that can be seen, one space apart and safe to print. An invisible character inside a
 // word stays, since it may join an emoji or shape a letter.
