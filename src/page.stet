@@ -2,12 +2,15 @@
 // that text alone, as a reader would take it apart.
 part proofs/page
 
-import ./reading { letters, words_in }
+import unicode
+import ./draft { Draft }
+import ./reading { is_word, letters, words_in }
 import ./trap
-import ./verse { Line, Word }
+import ./verse { BareLine, Line, Word }
 
 pub const width = 76
 const indent = "    "
+const hanging_indent = "        "
 
 pub data Page { large: List<Text>, small: List<Text>, haul_heading: Text, haul: List<Text> }
 
@@ -24,30 +27,52 @@ fn indented(text: Str) -> Text {
   indent + text
 }
 
-// Lists the words with commas between them, in as few rows as they fit.
-fn haul_rows(words: [Text]) -> List<Text> {
-  claim result.flat_map(row => words_in(row)) == words.map(word => word.bytes.lower_ascii())
-  claim every row in result { has_no_capitals(row) }
-
-  var rows = List<Text>()
-  for at, word in words {
-    invariant rows.flat_map(row => words_in(row))
-      == words[..at].map(each => each.bytes.lower_ascii())
-    invariant every row in rows { has_no_capitals(row) }
-
-    comma = if at + 1 < words.size { "," } else { "" }
-    item = word.lower_ascii() + comma
-    proof reading.word_reads_as_itself(word.lower_ascii())
-    proof reading.gap_adds_no_word(word.lower_ascii(), comma)
-    prove words_in(item) == [word.bytes.lower_ascii()]
-    if rows.last() is some(row) and row.size + 1 + item.size <= width {
-      proof reading.gap_parts_words(row, " ", item)
-      longer = row + " " + item
-      _ = rows.pop()
-      rows.push(longer)
+// Sets the items a space apart, in as few rows as they fit. One that's too wide has its own row.
+fn filled(items: [Text], later_indent: Str) -> List<Text> {
+  var rows = List<Text>(), columns = 0
+  for item in items {
+    item_columns = unicode.display_width(item)
+    if rows.size > 0 and columns + 1 + item_columns <= width {
+      rows[rows.size - 1] += " " + item
+      columns += 1 + item_columns
     } else {
-      rows.push(indented(item))
+      margin = if rows.is_empty() { indent } else { later_indent }
+      rows.push(margin + item)
+      columns = margin.size + item_columns
     }
+  }
+
+  rows
+}
+
+pub fn haul_heading(words: [Text]) -> Text {
+  "The day's haul, {words.size.with_noun("long word")}:"
+}
+
+// Lists the words in lower case, with commas between them.
+pub fn haul_rows(words: [Text]) -> List<Text> {
+  claim if words.all(word => is_word(word)) {
+    result.flat_map(row => words_in(row)) == words.map(word => word.bytes.lower_ascii())
+      and every row in result { has_no_capitals(row) }
+  }
+
+  items = List.filled_by(words.size, at => {
+    unicode.lower(words[at]) + if at + 1 < words.size { "," } else { "" }
+  })
+
+  filled(items, indent)
+}
+
+// An eel's lines always fit, but a reader's may be any length.
+fn small_rows(line: BareLine) -> List<Text> {
+  filled(trap.let_through(line).text().split(' ').map(item => copy item), hanging_indent)
+}
+
+pub fn small_poem(draft: Draft) -> List<Text> {
+  var rows = List<Text>()
+  for at, entry in draft.kept {
+    if at > 0 and entry.follows_gap { rows.push("") }
+    rows.append(small_rows(entry.line))
   }
 
   rows
@@ -88,7 +113,7 @@ pub fn typeset(farewell: [Line]) -> Page {
   Page {
     large,
     small: sifted.poem.map(line => indented(line.text())),
-    haul_heading: "The day's haul, {sifted.haul.size.with_noun("long word")}:",
+    haul_heading: haul_heading(sifted.haul),
     haul: haul_rows(sifted.haul),
   }
 }

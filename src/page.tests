@@ -1,4 +1,5 @@
 import unicode/wrapping
+import ./typing
 
 test "a page shows both poems and the haul" {
   expect typeset([Line.parse("Never! I won't go."), Line.parse("Mustn't you wave?")]) == Page {
@@ -9,10 +10,43 @@ test "a page shows both poems and the haul" {
   }
 }
 
+const letters_of_each_width: List<Text> = ["e", "é", "e\u{301}", "鰻"]
+
 type WordSize = Int where 1 <= it <= 20
 
 test "the haul wraps as the narration does" (sizes: List<WordSize>) {
-  words = sizes.map(size => verse.parse_spelling("e".repeat(size)))
-  rows = wrapping.at_spaces(words.join(", "), 72.0, word => F64(word.size))
+  letter = each(letters_of_each_width)
+  words = sizes.map(size => letter.repeat(size))
+  rows = wrapping.at_spaces(words.join(", "), 72.0, word => F64(unicode.display_width(word)))
   expect haul_rows(words) == rows.filter(row => not row.is_empty()).map(row => "    {row}")
+}
+
+test "the haul is in lower case in any alphabet" {
+  expect haul_rows(["ÆRØSKØBING", "ΠΟΤΑΜΌΣ", "E\u{301}CLAIR"])
+    == ["    ærøskøbing, ποταμός, e\u{301}clair"]
+}
+
+test "a word that's wider than a row is left whole" {
+  wide = "e".repeat(80)
+  expect haul_rows([wide, "never", wide]) == ["    {wide},", "    never,", "    {wide}"]
+}
+
+test "a small line's full stop has to fit too" {
+  start = "Mud" + " mud".repeat(16)
+  expect small_rows(typing.read_line("{start} pie")) == ["    {start} pie."]
+  expect small_rows(typing.read_line("{start} pies")) == ["    {start}", "        pies."]
+}
+
+test "a small line wraps by columns, and its later rows have less room" {
+  expect small_rows(typing.read_line("うみ ".repeat(28)))
+    == ["   " + " うみ".repeat(14), "       " + " うみ".repeat(13), "        うみ."]
+}
+
+test "stanzas are one blank line apart, with none before the first or after the last" {
+  var verse = Draft.new()
+  for line in ["", "* * *", "mud", "pie?", "", "---", "Farewell", "", ""] {
+    verse.add(typing.read_line(line))
+  }
+
+  expect small_poem(verse) == ["    Mud.", "    Pie?", "", "    ~"]
 }

@@ -25,7 +25,7 @@ fn slips_through(word: Str) -> Bool {
   letter_count(word) <= mesh
 }
 
-fn let_through(line: BareLine) -> SmallLine {
+pub fn let_through(line: BareLine) -> SmallLine {
   claim result.words == short_words(line)
 
   words = line.words.filter(word => slips_through(word))
