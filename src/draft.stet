@@ -1,4 +1,5 @@
 // The verse that a reader is writing.
+import ./trap
 import ./verse { BareLine }
 
 // Lines with no word aren't kept. A run of them is a gap, which is noted on the line after it.
@@ -28,4 +29,10 @@ pub fn Draft.undo(edit self) {
   claim @kept == (old @kept)[..max((old @kept).size - 1, 0)]
 
   if @kept.pop() is some(last) { @ends_in_gap = last.follows_gap }
+}
+
+pub fn Draft.haul(self) -> List<Text> {
+  claim result == @kept.flat_map(entry => trap.long_words(entry.line))
+
+  @kept.flat_map(entry => trap.hold_back(entry.line))
 }

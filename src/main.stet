@@ -1,9 +1,11 @@
 import cli
 import io
+import ./draft { Draft }
 import ./eel { Eel }
 import ./names
 import ./narration
 import ./page
+import ./typing
 
 // Name an eel, hear its farewell, and press Enter to find out what it meant.
 data Options {
@@ -15,15 +17,20 @@ Options is cli.Cli { seed as "--seed N" }
 // A seed that's chosen for you is short enough to remember.
 const random_seeds = 10_000
 
+type Command = write | peek | undo | send | quit
+type AfterVerse = next_eel | stop
+
 fn say(lines: [Text]) {
   for line in lines { Console.print(line) }
 }
 
+// Commands are matched as names are.
+fn as_command(typed: Str) -> Command? { Command.from_name(names.key(names.tidied(typed))) }
+
 // Returns the next line, tidied and safe to print, or none if the reader has finished.
 fn read_reply(edit input: io.Reader) -> Text? {
-  line = try input.read_line()
-  reply = names.tidied(line.utf8_lossy())
-  if names.key(reply) == "quit" { none } else { reply }
+  typed = (try input.read_line()).utf8_lossy()
+  if as_command(typed) == :quit { none } else { names.tidied(typed) }
 }
 
 fn read_name(edit input: io.Reader) -> Text? {
@@ -34,9 +41,40 @@ fn read_name(edit input: io.Reader) -> Text? {
   }
 }
 
+fn hear_reader(edit input: io.Reader) -> AfterVerse {
+  say(narration.invitation())
+  var verse = Draft.new()
+  while input.read_line() is some(line) {
+    typed = line.utf8_lossy()
+    match as_command(typed) {
+      some(:peek | :undo) if verse.kept.is_empty() => say(narration.nothing_written())
+      some(:peek) => say(narration.peek(verse))
+      some(:undo) => {
+        verse.undo()
+        say(narration.taken_back(verse.kept.size))
+      }
+      some(:send) => {
+        say(narration.sent(verse))
+        return :next_eel
+      }
+      some(:quit) => return :stop
+      some(:write) | none => verse.add(typing.read_line(typed))
+    }
+  }
+
+  // A terminal can be read again after Ctrl-D, so the caller has to be told to stop.
+  say(narration.sent(verse))
+  :stop
+}
+
 fn hear_eels(seed: Int) {
   var input = io.stdin()
   while read_name(edit input) is some(name) {
+    if as_command(name) == :write {
+      if hear_reader(edit input) == :stop { return }
+      continue
+    }
+
     speaker = Eel.new(name, seed)
     poems = page.typeset(speaker.farewell)
     say(narration.performance(speaker, poems))

@@ -86,6 +86,7 @@ fn expected_session(names: [Text], seed: Int) -> Text {
     At Budj Bim, Gunditjmara families have guided eels through stone channels for thousands of
     years. The eels believe the route was their own idea.
     To meet today's eels again, use their names and --seed {seed}
+    To put a verse of your own through the trap, type write.
     An eel clears its throat. Name it, or type quit.
     {names.map(name => expected_turn(name, seed)).join(" ")}
     The families check the weir for tomorrow. The eel takes this as a triumph.
@@ -270,5 +271,72 @@ test "a seed that isn't a whole number is refused" with scenarios {
   with_program(() => {
     run = run_command(each("--seed eel", "--seed 99999999999999999999"))
     expect run.exit_code == 2 and run.stdout == "" and run.stderr.contains("--seed")
+  })
+}
+
+// Sittings in which the reader writes, as the owner gave them.
+const verse_then_slippy: Str = embed "../test/verses/verse_then_slippy.txt"
+const revised: Str = embed "../test/verses/revised.txt"
+const pasted: Str = embed "../test/verses/pasted.txt"
+const stanzas: Str = embed "../test/verses/stanzas.txt"
+const brief: Str = embed "../test/verses/brief.txt"
+const unsent: Str = embed "../test/verses/unsent.txt"
+const alphabets: Str = embed "../test/verses/alphabets.txt"
+
+test "a reader's verse goes through the trap, and then an eel can be named" with scenarios {
+  with_program(() => {
+    typed = "write\nI certainly never miss my miserable provincial mud;\n"
+      + "Would anyone, frankly, miss me?\nsend\nSlippy\n\n"
+    expect session(7, typed) == verse_then_slippy
+  })
+}
+
+test "a verse can be peeked at and taken back, and any other line joins it" with scenarios {
+  with_program(() => {
+    typed = "\n  WRITE \npeek\nundo\nI am hardly a poet.\n\nI despise every puddle.\n Peek\n\n"
+      + "UNDO\nI love nothing about this pond.\npeek\nSend!\nwrite\nsend\nquit\n"
+    expect session(1, typed) == revised
+  })
+}
+
+test "pasted text is parted into words" with scenarios {
+  with_program(() => {
+    typed = "write\n“Won’t the old sea-dog wave?” she asked.\n"
+      + "'tis hardly mud—my so-so mud--darling,alas\n6,600 years, 10,000 eels, 3.5 weirs\n"
+      + "(e\u{301}te\u{301}, naïve CAFÉ; mag\u{ad}nif\u{ad}icent mu\u{200b}d\u{7}pie 🐟)\n"
+      + "\"Прощай, мой дом?!\"\nsend\n"
+    expect session(2, typed) == pasted
+  })
+}
+
+test "stanzas are kept, a long line wraps, and the end of the input sends" with scenarios {
+  with_program(() => {
+    typed = "write\n\n* * *\nFarewell, ungrateful minnows!\n\n---\n\n"
+      + "I go to the sea and I do not know the way and I do not want to go and I "
+      + "wish you had come with me, obviously.\n\n"
+    expect session(3, typed) == stanzas
+  })
+}
+
+test "a verse may have no word, one long word or none" with scenarios {
+  with_program(() => {
+    typed =
+      "write\nMagnificent!\nundo\n\nsend\nwrite\nI am hardly sad\nsend\nwrite\n" + "i miss my mud"
+    expect session(4, typed) == brief
+  })
+}
+
+test "an eel may be named Peek and sent by write, and quit leaves a verse unsent" with scenarios {
+  with_program(() => {
+    typed = "Peek\nwrite\nwrite\nI shall never say it.\nquit\nsend\n"
+    expect session(5, typed) == unsent
+  })
+}
+
+test "the haul is laid out by columns of the screen" with scenarios {
+  with_program(() => {
+    typed = "write\nNaïveté, déjà, fiancée, protégée, soufflé, crêpes, éclairs, purées, île, "
+      + "piñata, smörgåsbord, Ærøskøbing\nうなぎ、うみへかえる。\nsend\n"
+    expect session(6, typed) == alphabets
   })
 }

@@ -1,10 +1,12 @@
 // All that the program says. Each passage is a list of whole lines.
 import unicode
 import unicode/wrapping
+import ./draft { Draft }
 import ./eel { Eel }
 import ./page { Page, width }
 
 const channel = "~~~~~~~~~~~~~~~~~~~~~~~~~~~~~~~~~<XXXXXXXX> ~  ~   ~    ~     ~      ~"
+const next_eel = "The next eel clears its throat. Name it, or type quit."
 
 fn wrapped(text: Str) -> List<Text> {
   wrapping.at_spaces(text, F64(width), word => F64(unicode.display_width(word)))
@@ -21,6 +23,7 @@ pub fn welcome(seed: Int) -> List<Text> {
   ["WHAT THE EEL MEANT"] + passage([
     wrapped(setting),
     ["To meet today's eels again, use their names and --seed {seed}"],
+    ["To put a verse of your own through the trap, type write."],
     ["An eel clears its throat. Name it, or type quit."],
   ])
 }
@@ -44,7 +47,44 @@ pub fn downstream(speaker: Eel, poems: Page) -> List<Text> {
     [poems.haul_heading],
     poems.haul,
     wrapped("{speaker.name} swims on to the sea, a good deal lighter."),
-    ["The next eel clears its throat. Name it, or type quit."],
+    [next_eel],
+  ])
+}
+
+// Sets a paragraph apart from the lines that the reader types above and below it.
+fn aside(paragraph: [Text]) -> List<Text> { [""] + paragraph + [""] }
+
+pub fn invitation() -> List<Text> {
+  instructions = "The eel lends you its rock. Type your verse. On a line of its own, type peek to "
+    + "see what gets through, undo to take back a line, or send to finish."
+  aside(wrapped(instructions))
+}
+
+pub fn nothing_written() -> List<Text> { aside(["Nothing is written yet."]) }
+
+pub fn peek(verse: Draft) -> List<Text> { aside(page.small_poem(verse)) }
+
+pub fn taken_back(lines_left: Int) -> List<Text> {
+  aside(["Taken back. {lines_left.with_noun("line")} left."])
+}
+
+fn haul_report(haul: [Text]) -> List<Text> {
+  if haul.is_empty() { return ["The trap is empty. You meant every word."] }
+  [page.haul_heading(haul), ""] + page.haul_rows(haul)
+}
+
+pub fn sent(verse: Draft) -> List<Text> {
+  if verse.kept.is_empty() {
+    return passage([["The eel applauds your brevity."], [next_eel]])
+  }
+
+  passage([
+    [channel],
+    ["What you meant:"],
+    page.small_poem(verse),
+    haul_report(verse.haul()),
+    ["The eel tells everyone that it taught you."],
+    [next_eel],
   ])
 }
 

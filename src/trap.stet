@@ -32,7 +32,7 @@ pub fn let_through(line: BareLine) -> SmallLine {
   SmallLine { words, is_question: line.is_question }
 }
 
-fn hold_back(line: BareLine) -> List<Text> {
+pub fn hold_back(line: BareLine) -> List<Text> {
   claim result == long_words(line)
 
   line.words.filter(word => not slips_through(word))

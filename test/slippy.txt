@@ -5,6 +5,8 @@ for thousands of years. The eels believe the route was their own idea.
 
 To meet today's eels again, use their names and --seed 7
 
+To put a verse of your own through the trap, type write.
+
 An eel clears its throat. Name it, or type quit.
 
 A Gunditjmara family is resetting a stone in the weir, to hold the water at

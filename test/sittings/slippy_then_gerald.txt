@@ -5,6 +5,8 @@ for thousands of years. The eels believe the route was their own idea.
 
 To meet today's eels again, use their names and --seed 1
 
+To put a verse of your own through the trap, type write.
+
 An eel clears its throat. Name it, or type quit.
 
 A Gunditjmara family has judged last night's rain, and knows just when the
