@@ -1,5 +1,6 @@
 // These tests try every line that the phrasebook can make.
 import ./trap
+import ./typing
 import ./verse { Line, Spelling, Word }
 
 // No test can judge grammar, or how the families are shown, so both poems are written out in files
@@ -110,6 +111,15 @@ test "every line loses a word to the trap, and fits a terminal" {
   for line in patterns(each(Theme.all).couplets()).flat_map(boast => every_line(boast)) {
     expect trap.sift([line.bare()]).haul.size > 0
     expect line.text().size <= 72
+  }
+}
+
+test "every line is the same to the trap when a reader types it" {
+  for line in patterns(each(Theme.all).couplets()).flat_map(boast => every_line(boast)) {
+    expect trap.let_through(typing.read_line(line.text())).text()
+      == trap.let_through(line.bare()).text()
+    expect trap.hold_back(typing.read_line(line.text())).join(" ").lower_ascii()
+      == trap.hold_back(line.bare()).join(" ").lower_ascii()
   }
 }
 
