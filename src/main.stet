@@ -24,13 +24,14 @@ fn say(lines: [Text]) {
   for line in lines { Console.print(line) }
 }
 
-// Commands are matched as names are.
-fn as_command(typed: Str) -> Command? { Command.from_name(names.key(names.tidied(typed))) }
+// A tidied reply is matched to a command as one name is to another.
+fn as_command(reply: Str) -> Command? { Command.from_name(names.key(reply)) }
 
 // Returns the next line, tidied and safe to print, or none if the reader has finished.
 fn read_reply(edit input: io.Reader) -> Text? {
-  typed = (try input.read_line()).utf8_lossy()
-  if as_command(typed) == :quit { none } else { names.tidied(typed) }
+  line = try input.read_line()
+  reply = names.tidied(line.utf8_lossy())
+  if as_command(reply) == :quit { none } else { reply }
 }
 
 fn read_name(edit input: io.Reader) -> Text? {
@@ -46,7 +47,7 @@ fn hear_reader(edit input: io.Reader) -> AfterVerse {
   var verse = Draft.new()
   while input.read_line() is some(line) {
     typed = line.utf8_lossy()
-    match as_command(typed) {
+    match as_command(names.tidied(typed)) {
       some(:peek | :undo) if verse.kept.is_empty() => say(narration.nothing_written())
       some(:peek) => say(narration.peek(verse))
       some(:undo) => {
