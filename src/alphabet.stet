@@ -1,6 +1,6 @@
 // Letters, accents and capitals, in any alphabet.
 import unicode
-import ./reading { is_word, letters }
+import ./reading { is_word, letters, words_in }
 
 pub fn is_visible(char: Char) -> Bool { not unicode.is_default_ignorable(char) }
 
@@ -26,6 +26,11 @@ pub fn letter_count(word: Str) -> Int {
 }
 
 pub fn capitalized(text: Str) -> Text {
+  claim if text.is_empty() or text[0] < 128 { words_in(result) == words_in(text) } by {
+    reading.capitals_are_ignored(result, text)
+  }
+
+  if text.size > 0 and text[0] < 128 { return text[..1].upper_ascii() + text[1..] }
   initial = text.chars.first() else return ""
   capital(initial) + text[initial.utf8_size()..]
 }

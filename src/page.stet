@@ -3,10 +3,11 @@
 part proofs/page
 
 import unicode
+import ./alphabet
 import ./draft { Draft }
 import ./reading { is_word, letters, words_in }
 import ./trap
-import ./verse { BareLine, Line, Word }
+import ./verse { BareLine, Line }
 
 pub const width = 76
 const indent = "    "
@@ -29,14 +30,23 @@ fn indented(text: Str) -> Text {
 
 // Sets the items a space apart, in as few rows as they fit. One that's too wide has its own row.
 fn filled(items: [Text], later_indent: Str) -> List<Text> {
+  require later_indent.size > 0 and later_indent.bytes.all(byte => byte == ' ')
+  claim result.flat_map(row => words_in(row)) == items.flat_map(item => words_in(item))
+  claim if items.all(item => has_no_capitals(item)) { result.all(row => has_no_capitals(row)) }
+
   var rows = List<Text>(), columns = 0
-  for item in items {
+  for at, item in items {
+    invariant rows.flat_map(row => words_in(row)) == items[..at].flat_map(each => words_in(each))
+    invariant if items.all(each => has_no_capitals(each)) { rows.all(row => has_no_capitals(row)) }
+
     item_columns = unicode.display_width(item)
     if rows.size > 0 and columns + 1 + item_columns <= width {
+      proof reading.gap_parts_words(rows[rows.size - 1], " ", item)
       rows[rows.size - 1] += " " + item
       columns += 1 + item_columns
     } else {
       margin = if rows.is_empty() { indent } else { later_indent }
+      proof reading.gap_parts_words([], margin, item)
       rows.push(margin + item)
       columns = margin.size + item_columns
     }
@@ -59,6 +69,23 @@ pub fn haul_rows(words: [Text]) -> List<Text> {
   items = List.filled_by(words.size, at => {
     unicode.lower(words[at]) + if at + 1 < words.size { "," } else { "" }
   })
+
+  prove if words.all(word => is_word(word)) {
+    items.flat_map(item => words_in(item)) == words.map(word => word.bytes.lower_ascii())
+      and items.all(item => has_no_capitals(item))
+  } by {
+    prove every at, word in words {
+      items[at].bytes
+        == word.bytes.lower_ascii() + if at + 1 < words.size { ",".bytes } else { "".bytes }
+    }
+
+    prove every at, word in words { words_in(items[at]) == [word.bytes.lower_ascii()] } by {
+      reading.word_reads_as_itself(word.bytes.lower_ascii())
+      reading.gap_adds_no_word(word.bytes.lower_ascii(), ",")
+    }
+
+    one_word_each(items, words)
+  }
 
   filled(items, indent)
 }
@@ -98,17 +125,23 @@ pub fn typeset(farewell: [Line]) -> Page {
       + decimal_with_commas(long_words.size)
       + if long_words.size == 1 { " long word:" } else { " long words:" }
 
-  sifted = trap.sift(farewell.map(line => line.bare()))
+  bare = farewell.map(line => line.bare())
+  sifted = trap.sift(bare)
   large = farewell.map(line => indented(line.text()))
-  prove every at, line in farewell {
-    short_words_in(large[at]) == trap.short_words(line.bare()).map(word => word.bytes.lower_ascii())
-      and long_words_in(large[at])
-        == trap.long_words(line.bare()).map(word => word.bytes.lower_ascii())
+  prove every at, line in bare {
+    line.words.all(word => is_word(word))
+      and words_in(large[at]) == line.words.map(word => word.bytes.lower_ascii())
+  }
+
+  prove every at, line in bare {
+    short_words_in(large[at]) == trap.short_words(line).map(word => word.bytes.lower_ascii())
+      and long_words_in(large[at]) == trap.long_words(line).map(word => word.bytes.lower_ascii())
   } by {
     case_leaves_sorting_alone(line.words)
   }
 
-  proof haul_is_gathered(farewell, large)
+  prove every line in sifted.poem { line.words.all(word => is_word(word)) }
+  proof haul_is_gathered(bare, large)
 
   Page {
     large,

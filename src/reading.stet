@@ -76,6 +76,16 @@ pub proof fn spaces_keep_words(pieces: [[u8]], words: [[u8]]) {
   }
 }
 
+pub proof fn joining_keeps_initial(pieces: [[u8]]) {
+  decreases pieces.size
+
+  claim if pieces.size > 0 and pieces[0].size > 0 {
+    pieces.join(" ").size > 0 and pieces.join(" ")[0] == pieces[0][0]
+  }
+
+  if pieces.size > 1 { joining_keeps_initial(pieces[..pieces.size - 1]) }
+}
+
 pub proof fn capitals_are_ignored(text: [u8], other: [u8]) {
   require text.size == other.size
   require every at in 0..text.size { text[at].lower_ascii() == other[at].lower_ascii() }

@@ -63,11 +63,18 @@ pub fn SmallLine.text(self) -> Text {
 
   if @words.is_empty() { return "~" }
 
-  prove every word in @words { words_in(word) == [word.bytes.lower_ascii()] } by {
-    reading.word_reads_as_itself(word)
+  prove if @words.all(word => is_word(word)) {
+    words_in(@words.join(" ")) == @words.map(word => word.bytes.lower_ascii())
+      and @words.join(" ")[0] < 128
+  } by {
+    prove every word in @words { words_in(word) == [word.bytes.lower_ascii()] } by {
+      reading.word_reads_as_itself(word)
+    }
+
+    reading.spaces_keep_words(@words, @words.map(word => word.bytes.lower_ascii()))
+    reading.joining_keeps_initial(@words)
   }
 
-  proof reading.spaces_keep_words(@words, @words.map(word => word.bytes.lower_ascii()))
   sentence = capitalized(@words.join(" "))
   stop = if @is_question { "?" } else { "." }
   proof reading.gap_adds_no_word(sentence, stop)

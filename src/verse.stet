@@ -1,7 +1,7 @@
 // A line of the large poem. Each word is kept apart from its punctuation, so that the trap
 // measures only the word.
 import ./alphabet { capitalized }
-import ./reading { words_in }
+import ./reading { is_word, words_in }
 
 // An eel's word is the letters A to Z, which may have apostrophes among them.
 pub type Spelling = Text where is_spelling(it)
@@ -45,11 +45,15 @@ pub fn Line.parse(written: Str) -> Line {
 pub fn Line.is_question(self) -> Bool { @words.last() is some(word) and word.punctuation.has('?') }
 
 pub fn Line.bare(self) -> BareLine {
+  claim result.words == @words.map(word => word.spelling)
+  claim result.words.all(word => is_word(word))
+
   BareLine { words: @words.map(word => word.spelling), is_question: @is_question() }
 }
 
 fn Word.text(self) -> Text {
   claim words_in(result) == [@spelling.bytes.lower_ascii()]
+  claim result.size > 0 and result[0].is_letter()
 
   proof reading.word_reads_as_itself(@spelling)
   proof reading.gap_adds_no_word(@spelling, @punctuation)
@@ -61,6 +65,7 @@ pub fn Line.text(self) -> Text {
 
   pieces = @words.map(word => word.text())
   proof reading.spaces_keep_words(pieces, @words.map(word => word.spelling.bytes.lower_ascii()))
+  proof reading.joining_keeps_initial(pieces)
   capitalized(pieces.join(" "))
 }
 

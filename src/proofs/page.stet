@@ -1,39 +1,48 @@
 part of page
 
 // Sorting words by length and then lowering their case is the same as the other way round.
-proof fn case_leaves_sorting_alone(words: [Word]) {
+proof fn case_leaves_sorting_alone(words: [Text]) {
+  require every word in words { is_word(word) }
   decreases words.size
 
-  spec as_read = words.map(word => word.spelling.bytes.lower_ascii())
+  spec as_read = words.map(word => word.bytes.lower_ascii())
   claim as_read.filter(word => letters(word) <= 4)
-    == words
-      .filter(word => letters(word.spelling) <= 4)
-      .map(word => word.spelling)
-      .map(word => word.bytes.lower_ascii())
+    == words.filter(word => alphabet.letter_count(word) <= 4).map(word => word.bytes.lower_ascii())
   claim as_read.filter(word => letters(word) >= 5)
-    == words
-      .filter(word => letters(word.spelling) >= 5)
-      .map(word => word.spelling)
-      .map(word => word.bytes.lower_ascii())
+    == words.filter(word => alphabet.letter_count(word) >= 5).map(word => word.bytes.lower_ascii())
 
   if words.last() is some(last) {
     case_leaves_sorting_alone(words[..words.size - 1])
-    reading.lower_case_keeps_letters(last.spelling)
+    reading.lower_case_keeps_letters(last)
   }
 }
 
-proof fn haul_is_gathered(lines: [Line], rows: [Text]) {
+proof fn haul_is_gathered(lines: [BareLine], rows: [Text]) {
   require lines.size == rows.size
+  require every line in lines { line.words.all(word => is_word(word)) }
   require every at, line in lines {
-    long_words_in(rows[at]) == trap.long_words(line.bare()).map(word => word.bytes.lower_ascii())
+    long_words_in(rows[at]) == trap.long_words(line).map(word => word.bytes.lower_ascii())
   }
 
   decreases lines.size
 
-  claim rows.flat_map(row => long_words_in(row))
-    == lines.flat_map(line => trap.long_words(line.bare())).map(word => word.bytes.lower_ascii())
+  spec haul = lines.flat_map(line => trap.long_words(line))
+  claim rows.flat_map(row => long_words_in(row)) == haul.map(word => word.bytes.lower_ascii())
+  claim haul.all(word => is_word(word))
 
   if lines.size > 0 {
     haul_is_gathered(lines[..lines.size - 1], rows[..rows.size - 1])
+  }
+}
+
+proof fn one_word_each(items: [Text], words: [Text]) {
+  require items.size == words.size
+  require every at, word in words { words_in(items[at]) == [word.bytes.lower_ascii()] }
+  decreases items.size
+
+  claim items.flat_map(item => words_in(item)) == words.map(word => word.bytes.lower_ascii())
+
+  if items.size > 0 {
+    one_word_each(items[..items.size - 1], words[..words.size - 1])
   }
 }
