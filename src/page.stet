@@ -5,7 +5,7 @@ part proofs/page
 import unicode
 import ./alphabet
 import ./draft { Draft }
-import ./reading { is_word, letters, words_in }
+import ./reading { is_word, letters, pieces_in, words_in }
 import ./trap
 import ./verse { BareLine, Line }
 
@@ -22,6 +22,11 @@ spec fn has_no_capitals(row: [u8]) -> Bool {
   every byte in row { byte is not 'A'..='Z' }
 }
 
+spec fn as_listed(words: [Text], at: Int) -> [u8] {
+  word = words.get(at) else return []
+  if at == words.size - 1 { unicode.lowered(word) } else { unicode.lowered(word) + [','] }
+}
+
 fn indented(text: Str) -> Text {
   claim words_in(result) == words_in(text) by { reading.gap_parts_words([], indent, text) }
 
@@ -31,22 +36,27 @@ fn indented(text: Str) -> Text {
 // Sets the items a space apart, in as few rows as they fit. One that's too wide has its own row.
 fn filled(items: [Text], later_indent: Str) -> List<Text> {
   require later_indent.size > 0 and later_indent.bytes.all(byte => byte == ' ')
+  claim result.flat_map(row => pieces_in(row)) == items.flat_map(item => pieces_in(item))
   claim result.flat_map(row => words_in(row)) == items.flat_map(item => words_in(item))
   claim if items.all(item => has_no_capitals(item)) { result.all(row => has_no_capitals(row)) }
 
   var rows = List<Text>(), columns = 0
   for at, item in items {
+    invariant rows.flat_map(row => pieces_in(row)) == items[..at].flat_map(each => pieces_in(each))
     invariant rows.flat_map(row => words_in(row)) == items[..at].flat_map(each => words_in(each))
     invariant if items.all(each => has_no_capitals(each)) { rows.all(row => has_no_capitals(row)) }
 
     item_columns = unicode.display_width(item)
     if rows.size > 0 and columns + 1 + item_columns <= width {
-      proof reading.gap_parts_words(rows[rows.size - 1], " ", item)
+      spec row = rows[rows.size - 1]
+      proof reading.gap_parts_words(row, " ", item)
+      proof reading.spaces_part_pieces(row, " ", item)
       rows[rows.size - 1] += " " + item
       columns += 1 + item_columns
     } else {
       margin = if rows.is_empty() { indent } else { later_indent }
       proof reading.gap_parts_words([], margin, item)
+      proof reading.spaces_part_pieces([], margin, item)
       rows.push(margin + item)
       columns = margin.size + item_columns
     }
@@ -61,6 +71,8 @@ pub fn haul_heading(words: [Text]) -> Text {
 
 // Lists the words in lower case, with commas between them.
 pub fn haul_rows(words: [Text]) -> List<Text> {
+  claim result.flat_map(row => pieces_in(row))
+    == range_list(0, words.size).flat_map(at => pieces_in(as_listed(words, at)))
   claim if words.all(word => is_word(word)) {
     result.flat_map(row => words_in(row)) == words.map(word => word.bytes.lower_ascii())
       and every row in result { has_no_capitals(row) }
@@ -87,12 +99,19 @@ pub fn haul_rows(words: [Text]) -> List<Text> {
     one_word_each(items, words)
   }
 
+  proof listed_in_order(items, words)
   filled(items, indent)
 }
 
 // An eel's lines always fit, but a reader's may be any length.
 fn small_rows(line: BareLine) -> List<Text> {
-  filled(trap.let_through(line).text().split(' ').map(item => copy item), hanging_indent)
+  claim result.flat_map(row => pieces_in(row)) == pieces_in(trap.let_through(line).text())
+
+  sentence = trap.let_through(line).text()
+  items = sentence.split(' ').map(item => copy item)
+  prove items == sentence.bytes.parts(' ')
+  proof reading.parts_read_as_themselves(items)
+  filled(items, hanging_indent)
 }
 
 pub fn small_poem(draft: Draft) -> List<Text> {

@@ -98,3 +98,27 @@ pub proof fn capitals_are_ignored(text: [u8], other: [u8]) {
 pub proof fn lower_case_keeps_letters(word: [u8]) {
   claim letters(word.lower_ascii()) == letters(word)
 }
+
+// What lies between the spaces of a text, byte for byte. Unlike words_in, it suits any alphabet.
+pub spec fn pieces_in(text: [u8]) -> [[u8]] { text.parts(' ').filter(part => part.size > 0) }
+
+pub proof fn spaces_part_pieces(before: [u8], spaces: [u8], after: [u8]) {
+  require spaces.size > 0, every byte in spaces { byte == ' ' }
+  decreases spaces.size
+
+  claim pieces_in(before + spaces + after) == pieces_in(before) + pieces_in(after)
+
+  spec left = before + spaces[..spaces.size - 1]
+  prove before + spaces + after == left + [' '] + after
+  prove pieces_in(left + [' '] + after) == pieces_in(left) + pieces_in(after)
+  if spaces.size > 1 { spaces_part_pieces(before, spaces[..spaces.size - 1], []) }
+}
+
+pub proof fn parts_read_as_themselves(parts: [[u8]]) {
+  require every part in parts { not part.has(' ') }
+  decreases parts.size
+
+  claim parts.flat_map(part => pieces_in(part)) == parts.filter(part => part.size > 0)
+
+  if parts.size > 0 { parts_read_as_themselves(parts[..parts.size - 1]) }
+}

@@ -46,3 +46,13 @@ proof fn one_word_each(items: [Text], words: [Text]) {
     one_word_each(items[..items.size - 1], words[..words.size - 1])
   }
 }
+
+proof fn listed_in_order(items: [Text], words: [Text]) {
+  require every at, item in items { item.bytes == as_listed(words, at) }
+  decreases items.size
+
+  claim items.flat_map(item => pieces_in(item))
+    == range_list(0, items.size).flat_map(at => pieces_in(as_listed(words, at)))
+
+  if items.size > 0 { listed_in_order(items[..items.size - 1], words) }
+}
