@@ -26,9 +26,28 @@ five letters or more. What swims on is what the eel really felt.
 Type `quit` or press Ctrl-D to stop. The same name and seed bring back the same eel. Without
 `--seed`, the program picks a seed and shows it.
 
+## Writing your own verse
+
+Type `write` in place of a name, and then your verse. On a line of its own, `peek` shows what gets
+through so far, `undo` takes back a line, and `send` finishes. Ctrl-D sends it and stops, and
+`quit` leaves it unsent.
+
+    write
+    I certainly never miss my miserable provincial mud;
+    Would anyone, frankly, miss me?
+    send
+
+That arrives as "I miss my mud." and "Miss me?", with a haul of seven words. Blank lines part
+stanzas. A verse can be any length, in any alphabet, and digits count as letters. "Won't" and
+"6,600" swim on, and "sea-dog" is caught whole.
+
+There are two limits:
+- An apostrophe at a word's edge, as in "'tis", is lost like a quotation mark.
+- Writing with no spaces is parted only at its punctuation.
+
 ## What's checked
 
-**Proved,** of the rows of text that are made for any verse. A word is a run of letters and
+**Proved,** of the rows of text that are made for any eel's verse. A word is a run of letters and
 apostrophes, and is compared without its capitals.
 - The large poem has the verse's words, line for line.
 - Each line of the small poem is exactly its large line's words of four letters or fewer, in order.
@@ -41,6 +60,14 @@ apostrophes, and is compared without its capitals.
 - Making an eel reads nothing but its name and the seed. Two names bring the same scene, title and
   farewell if Stet's `unicode.name_key` takes them for the same name.
 
+**Proved,** of a reader's verse, once its words have been found and their letters counted. Those two
+jobs are only tested.
+- Each line with a word joins the end of the verse, and an undo removes just the last such line.
+- Exactly the words of four letters or fewer get through each line, and the haul is exactly the
+  other words of the lines that were kept, both in order.
+- Wrapping a small line changes nothing but its spacing. The haul's rows have just its words, in
+  order and in lower case, with commas between them.
+
 The proofs stop before those rows are set among the narration and printed. They cover the calls
 that return, so they don't rule out a crash.
 
@@ -51,13 +78,22 @@ quotation mark is refused. A bank's words are checked in the same way as the pro
 - That those rows are what's printed, with the right capitals and punctuation, and that nothing else
   is said but the narration. Generated sittings are compared with a plain model word for word, and
   six with test/slippy.txt and test/sittings/ byte for byte.
+- Finding a reader's words, against a plain model, and counting their letters.
+- Making a reader's small line of its words, with a capital and a last mark, and setting those lines
+  in stanzas. Also where rows break, and the commands. Generated sittings are compared with a model,
+  and seven with test/verses/ byte for byte.
+- That a farewell that's typed in gives that eel's small poem and haul: in whole sittings, and for
+  every line that the couplets can make.
 - That a name and seed go on bringing the same eel as the program changes, by a checksum of 2,000.
 - That capitals, extra spaces, invisible characters and how an accent was typed make no difference
-  to a name, and that a whole eel comes back after other eels and in another run.
+  to a name, and that a whole eel comes back after other eels, after a reader's verses and in
+  another run.
 - The conversation and the exit codes, that the narration fits a terminal, and that no two lines of
   a farewell end on the same word.
 - Metre (anapaestic tetrameter), rhyme, and "a" or "an", in every line that the couplets can make.
   The lists of stresses and rhymes are written by hand.
+
+Grammar, rhyme and metre are promised only for the eels.
 
 **Only read:** the rest of the grammar, and how the families are shown. No Gunditjmara reader has
 seen the text. Tests hold the program's words to the copies below, so they can't change unnoticed,
@@ -68,7 +104,7 @@ but no test can tell whether a copy was read with care.
 | The large poems | test/boasts/ |
 | The small poems | test/meanings/ |
 | The scenes with the families, and the eels' titles | test/scenes.txt |
-| The narration around them | test/slippy.txt |
+| The narration around them | test/slippy.txt, test/verses/ |
 
 ## Adding a couplet
 
@@ -76,7 +112,7 @@ Write it in src/couplets/, where `sad/shy` means either word, and `$drab` means 
 bank in src/vocabulary.stet. Put it at the same place in test/boasts/, with its banks spelled out,
 and read it with each choice. Put what it means in test/meanings/, and its new words in
 test/stresses.txt and test/rhymes.txt. New couplets change which eel a name brings, so the example
-above, test/slippy.txt, test/sittings/ and test/session.sh may need to change too.
+above, test/slippy.txt, test/sittings/, test/verses/ and test/session.sh may need to change too.
 
 To reword a line and leave the rest of every eel alone, keep its number of words, its choices in
 their places and its last word. Each word uses up a random number, even where there's no choice.

@@ -27,6 +27,7 @@ pub fn letter_count(word: Str) -> Int {
 
 pub fn capitalized(text: Str) -> Text {
   claim if text.is_empty() or text[0] < 128 { words_in(result) == words_in(text) } by {
+    // Only the case of one byte changes, and words are read without their capitals.
     reading.capitals_are_ignored(result, text)
   }
 

@@ -95,8 +95,6 @@ pub fn haul_rows(words: [Text]) -> List<Text> {
       reading.word_reads_as_itself(word.bytes.lower_ascii())
       reading.gap_adds_no_word(word.bytes.lower_ascii(), ",")
     }
-
-    one_word_each(items, words)
   }
 
   proof listed_in_order(items, words)
@@ -109,7 +107,6 @@ fn small_rows(line: BareLine) -> List<Text> {
 
   sentence = trap.let_through(line).text()
   items = sentence.split(' ').map(item => copy item)
-  prove items == sentence.bytes.parts(' ')
   proof reading.parts_read_as_themselves(items)
   filled(items, hanging_indent)
 }
@@ -147,10 +144,6 @@ pub fn typeset(farewell: [Line]) -> Page {
   bare = farewell.map(line => line.bare())
   sifted = trap.sift(bare)
   large = farewell.map(line => indented(line.text()))
-  prove every at, line in bare {
-    line.words.all(word => is_word(word))
-      and words_in(large[at]) == line.words.map(word => word.bytes.lower_ascii())
-  }
 
   prove every at, line in bare {
     short_words_in(large[at]) == trap.short_words(line).map(word => word.bytes.lower_ascii())

@@ -76,16 +76,6 @@ pub proof fn spaces_keep_words(pieces: [[u8]], words: [[u8]]) {
   }
 }
 
-pub proof fn joining_keeps_initial(pieces: [[u8]]) {
-  decreases pieces.size
-
-  claim if pieces.size > 0 and pieces[0].size > 0 {
-    pieces.join(" ").size > 0 and pieces.join(" ")[0] == pieces[0][0]
-  }
-
-  if pieces.size > 1 { joining_keeps_initial(pieces[..pieces.size - 1]) }
-}
-
 pub proof fn capitals_are_ignored(text: [u8], other: [u8]) {
   require text.size == other.size
   require every at in 0..text.size { text[at].lower_ascii() == other[at].lower_ascii() }
@@ -108,9 +98,6 @@ pub proof fn spaces_part_pieces(before: [u8], spaces: [u8], after: [u8]) {
 
   claim pieces_in(before + spaces + after) == pieces_in(before) + pieces_in(after)
 
-  spec left = before + spaces[..spaces.size - 1]
-  prove before + spaces + after == left + [' '] + after
-  prove pieces_in(left + [' '] + after) == pieces_in(left) + pieces_in(after)
   if spaces.size > 1 { spaces_part_pieces(before, spaces[..spaces.size - 1], []) }
 }
 

@@ -72,7 +72,6 @@ pub fn SmallLine.text(self) -> Text {
     }
 
     reading.spaces_keep_words(@words, @words.map(word => word.bytes.lower_ascii()))
-    reading.joining_keeps_initial(@words)
   }
 
   sentence = capitalized(@words.join(" "))

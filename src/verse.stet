@@ -65,7 +65,6 @@ pub fn Line.text(self) -> Text {
 
   pieces = @words.map(word => word.text())
   proof reading.spaces_keep_words(pieces, @words.map(word => word.spelling.bytes.lower_ascii()))
-  proof reading.joining_keeps_initial(pieces)
   capitalized(pieces.join(" "))
 }
 

@@ -35,18 +35,6 @@ proof fn haul_is_gathered(lines: [BareLine], rows: [Text]) {
   }
 }
 
-proof fn one_word_each(items: [Text], words: [Text]) {
-  require items.size == words.size
-  require every at, word in words { words_in(items[at]) == [word.bytes.lower_ascii()] }
-  decreases items.size
-
-  claim items.flat_map(item => words_in(item)) == words.map(word => word.bytes.lower_ascii())
-
-  if items.size > 0 {
-    one_word_each(items[..items.size - 1], words[..words.size - 1])
-  }
-}
-
 proof fn listed_in_order(items: [Text], words: [Text]) {
   require every at, item in items { item.bytes == as_listed(words, at) }
   decreases items.size
