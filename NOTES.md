@@ -1,10 +1,7 @@
 # Notes
 
 ## Open questions about the spec
-- Which marks make a reader's line a question? The eels only use `?`. Since a verse may be in any
-  alphabet, the wide `？` and the Arabic `؟` count too, and come downstream as `?`.
-- Is a direction mark in a verse invisible, or a control character? It's taken as invisible, so it's
-  dropped and doesn't part a word. In a name or a command it still counts, as below.
+None.
 
 ## Rules that must always hold
 1. The small poem is exactly the short words of the large one, in their order. A reader's large
@@ -12,12 +9,15 @@
 2. The haul is every other word. None is lost, and none is made up.
 3. Both of an eel's poems are grammatical.
 4. An eel's large poem rhymes and scans.
-5. The same name and seed bring back the same eel, whichever eels or verses came before it.
+5. The same name and seed bring back the same eel, whichever eels or verses came before it and
+   whoever named it. So an eel that names itself chooses only its name, and never its couplets.
 6. The joke is on the eel. The families are skilled engineers, with no invented lore or language.
    An eel's small line says of them only what a skilled person can do, such as reading an animal,
    and never hints at powers, even as a figure of speech.
 7. It's the same trap: an eel's farewell, typed in as a verse, gives that eel's small poem and haul
    byte for byte.
+8. An eel that names itself repeats no couplet of the ten eels before it, whoever named them.
+9. An eel that names itself never takes a name that has been met in that sitting.
 
 ## Other rules
 - A long word has five letters or more.
@@ -36,14 +36,25 @@
   in how an accent was typed, or in invisible characters such as a zero-width space. For the sake
   of Turkish capitals, i is the same letter with or without its dot.
 - A name is never part of either poem, so the trap doesn't touch it.
-- A blank or invisible name is asked for again. No eel can be named "quit" or "write", in any
-  capitals.
+- A blank or invisible name is asked for again. No eel can be named "quit", "write" or "next", in
+  any capitals.
+- `next`, in place of a name, brings an eel that names itself. It takes the earliest first name that
+  rules 8 and 9 allow. There are 26, from Algernon, Beatrix, Cuthbert, Dorothea, Eustace and
+  Florence on to Zenobia, and one that was passed over is tried again for each later eel.
+- If no first name will do alone, the eel adds a surname, which gains barrels as a sitting goes on,
+  so names never run out. A name with a surname is tried only once in a sitting.
+- A name has been met if an earlier eel's differs from it only in the ways that bring the same eel.
+- A couplet with other words in its gaps is the same couplet. An eel that's met twice counts twice
+  among the ten, and a reader's verse doesn't count. An eel that the reader names may repeat others.
 - Any line but `quit` sends an eel's verse. Quitting or ending the input there leaves it unsent.
 - The narration wraps at 76 columns of the screen. A wider word in a name is left whole.
 - Control characters, direction marks and invalid UTF-8 in a name are shown as U+FFFD, and so don't
   count as invisible.
 - A command is matched as names are, so capitals, spaces around it and invisible characters don't
-  matter. Within a verse, `write` is just a line of it.
+  matter. Within a verse, `write` and `next` are just lines of it.
+- A reader's line is a question if `?`, the wide `？` or the Arabic `؟` follows its last word. Each
+  comes downstream as `?`.
+- A direction mark in a verse is invisible, so it's dropped and doesn't part a word.
 - In a reader's verse, letters and digits are Unicode's letters and decimal digits, so `²`, `½` and
   `Ⅷ` part words. A Korean syllable is one letter, however it was typed.
 - An accent is any combining mark, including an Indic vowel sign, or a half-width kana's voicing
