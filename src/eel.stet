@@ -13,6 +13,7 @@ pub data Eel {
   engineering: Text,  // what the families are doing as the eel arrives
   conceit: Text,      // what the eel makes of that
   farewell: List<Line>,
+  couplets: List<Couplet>,  // what the farewell was made from, before its gaps were filled
 }
 
 const ranks: List<Text> = [
@@ -85,9 +86,9 @@ spec fn claims_channel_and_parts(lines: [Line]) -> Bool {
     and any at in 0..3 { is_about(:channel, lines[2 * at], lines[2 * at + 1]) }
 }
 
-fn compose_farewell(edit dealer: Dealer) -> List<Line> {
-  claim is_four_couplets(result)
-  claim claims_channel_and_parts(result)
+fn compose_farewell(edit dealer: Dealer) -> (List<Line>, List<Couplet>) {
+  claim is_four_couplets(result.0)
+  claim claims_channel_and_parts(result.0)
 
   outline = dealer.pick(outlines)
   var chosen = List<Couplet>()
@@ -115,7 +116,7 @@ fn compose_farewell(edit dealer: Dealer) -> List<Line> {
     lines.push(second)
   }
 
-  lines
+  (lines, chosen)
 }
 
 // With no ports, this can't depend on the clock, on chance or on the eels that came before.
@@ -124,13 +125,11 @@ pub fn Eel.new(name: Str, seed: Int) -> Eel uses nothing {
   claim claims_channel_and_parts(result.farewell)
 
   var dealer = Dealer.new(random.new(fnv.hash_64("{seed} {names.key(name)}")))
-  Eel {
-    name,
-    title: "{dealer.pick(ranks)} of {dealer.pick(realms)}",
-    engineering: dealer.pick(engineering_works),
-    conceit: dealer.pick(conceits),
-    farewell: compose_farewell(edit dealer),
-  }
+  title = "{dealer.pick(ranks)} of {dealer.pick(realms)}"
+  engineering = dealer.pick(engineering_works)
+  conceit = dealer.pick(conceits)
+  (farewell, couplets) = compose_farewell(edit dealer)
+  Eel { name, title, engineering, conceit, farewell, couplets }
 }
 
 // Names that are alike bring the same scene, title and farewell. The library's key is named too, so

@@ -8,6 +8,15 @@ test "a farewell has eight lines, which end on eight different words" (name: Tex
   expect endings.size == 8 and Set.of(endings).size == 8
 }
 
+test "an eel's couplets are the ones in its farewell" (name: Text, seed: Int) {
+  speaker = Eel.new(name, seed)
+  expect speaker.couplets.size == 4
+  claim every at, couplet in speaker.couplets {
+    couplet.first.can_make(speaker.farewell[2 * at])
+      and couplet.second.can_make(speaker.farewell[2 * at + 1])
+  }
+}
+
 test "each theme has a couplet to offer, whichever couplets came before" {
   theme = each(Theme.all)
   others = Theme.all.filter(other => other != theme).flat_map(other => other.couplets())

@@ -87,6 +87,13 @@ test "every line comes out of the trap as the sentence that was meant" {
   }
 }
 
+// Otherwise two couplets could count as different, and still sound like a repeat.
+test "no line can be made in two ways" {
+  boasts = patterns(Theme.all.flat_map(theme => theme.couplets()))
+  lines = boasts.flat_map(boast => every_line(boast)).map(line => line.text())
+  expect Set.of(lines).size == lines.size
+}
+
 // This goes by spelling, so the phrasebook has to do without "an hour" and "a unique".
 fn has_wrong_article(text: Str) -> Bool {
   words = text.lower_ascii().words().map(word => copy word)
