@@ -1,10 +1,10 @@
 import cli
 import io
 import ./draft { Draft }
-import ./eel { Eel }
 import ./names
 import ./narration
 import ./page
+import ./sitting { Sitting }
 import ./typing
 
 // Name an eel, hear its farewell, and press Enter to find out what it meant.
@@ -17,7 +17,7 @@ Options is cli.Cli { seed as "--seed N" }
 // A seed that's chosen for you is short enough to remember.
 const random_seeds = 10_000
 
-type Command = write | peek | undo | send | quit
+type Command = next | write | peek | undo | send | quit
 type AfterVerse = next_eel | stop
 
 fn say(lines: [Text]) {
@@ -59,7 +59,7 @@ fn hear_reader(edit input: io.Reader) -> AfterVerse {
         return :next_eel
       }
       some(:quit) => return :stop
-      some(:write) | none => verse.add(typing.read_line(typed))
+      some(:next | :write) | none => verse.add(typing.read_line(typed))
     }
   }
 
@@ -69,14 +69,15 @@ fn hear_reader(edit input: io.Reader) -> AfterVerse {
 }
 
 fn hear_eels(seed: Int) {
-  var input = io.stdin()
+  var input = io.stdin(), sitting = Sitting.new(seed)
   while read_name(edit input) is some(name) {
-    if as_command(name) == :write {
+    command = as_command(name)
+    if command == :write {
       if hear_reader(edit input) == :stop { return }
       continue
     }
 
-    speaker = Eel.new(name, seed)
+    speaker = if command == :next { sitting.meet_next() } else { sitting.meet(name) }
     poems = page.typeset(speaker.farewell)
     say(narration.performance(speaker, poems))
     if read_reply(edit input) is none { return }

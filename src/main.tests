@@ -1,6 +1,7 @@
 // These tests run the real main on a simulated machine, and read only what it prints.
 import unicode
 import server/scenarios { becomes_true, run_command, start_command }
+import ./eel { Eel }
 
 fn with_program(scene: fn()) { scenarios.run(main, autostart: false, scene) }
 
@@ -87,6 +88,7 @@ fn expected_session(names: [Text], seed: Int) -> Text {
     years. The eels believe the route was their own idea.
     To meet today's eels again, use their names and --seed {seed}
     To put a verse of your own through the trap, type write.
+    To let an eel name itself, type next.
     An eel clears its throat. Name it, or type quit.
     {names.map(name => expected_turn(name, seed)).join(" ")}
     The families check the weir for tomorrow. The eel takes this as a triumph.
@@ -467,4 +469,42 @@ test "verses are answered as the model says, and leave the next eel alone" (
 
     expect session(seed, typed + "Maud\n\n") == expected + maud
   })
+}
+
+// Sittings in which eels name themselves, as the owner gave them.
+const algernon: Str = embed "../test/next/algernon.txt"
+const three_in_a_row: Str = embed "../test/next/three_in_a_row.txt"
+const names_taken: Str = embed "../test/next/names_taken.txt"
+const next_unsent: Str = embed "../test/next/unsent.txt"
+const after_verse: Str = embed "../test/next/after_verse.txt"
+const named_next: Str = embed "../test/next/named_next.txt"
+
+test "next brings an eel that names itself" with scenarios {
+  with_program(() => { expect session(7, "next\n\n") == algernon })
+}
+
+test "next is matched as write is" with scenarios {
+  with_program(() => {
+    expect session(3, "next\n\n  NEXT \n\nNe\u{200b}xt\n\nquit\n") == three_in_a_row
+  })
+}
+
+test "an eel doesn't take a name that the reader has given" with scenarios {
+  with_program(() => {
+    expect session(11, " ALGERNON\n\ncuthbert\n\nnext\n\nnext\nquit\n") == names_taken
+  })
+}
+
+test "at an eel's Enter prompt, next only sends its verse" with scenarios {
+  with_program(() => { expect session(20, "Slippy\nnext\n\nnext\n") == next_unsent })
+}
+
+test "within a verse, next is just a line and a name isn't met" with scenarios {
+  with_program(() => {
+    expect session(30, "write\nAlgernon\nnext\nsend\nnext\n\n") == after_verse
+  })
+}
+
+test "only next itself lets an eel name itself" with scenarios {
+  with_program(() => { expect session(41, "Next!\n\nnext\n\n") == named_next })
 }

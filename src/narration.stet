@@ -23,7 +23,10 @@ pub fn welcome(seed: Int) -> List<Text> {
   ["WHAT THE EEL MEANT"] + passage([
     wrapped(setting),
     ["To meet today's eels again, use their names and --seed {seed}"],
-    ["To put a verse of your own through the trap, type write."],
+    [
+      "To put a verse of your own through the trap, type write.",
+      "To let an eel name itself, type next.",
+    ],
     ["An eel clears its throat. Name it, or type quit."],
   ])
 }

@@ -13,7 +13,7 @@ test "$(grep -c '^What Eel [0-9]* meant:$' day)" -eq 2000
 test "$(awk 'length > 80' day | wc -l)" -eq 0
 
 # Pins which eel each of those names brings, since a change to one couplet can shift the choices in
-# the lines after it. The sum dates from before the welcome mentioned writing a verse.
+# the lines after it. The sum dates from before the welcome mentioned write or next.
 awk 'BEGIN { for (n = 0; n < 2000; n++) print "Eel " n "\n" }' | "$PROGRAM" --seed 7 > pinned
 test "$(sed '/^To put a verse/,/^$/d' pinned | cksum)" = "879579998 2675213"
 

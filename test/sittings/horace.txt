@@ -6,6 +6,7 @@ for thousands of years. The eels believe the route was their own idea.
 To meet today's eels again, use their names and --seed 6
 
 To put a verse of your own through the trap, type write.
+To let an eel name itself, type next.
 
 An eel clears its throat. Name it, or type quit.
 
