@@ -86,9 +86,17 @@ spec fn claims_channel_and_parts(lines: [Line]) -> Bool {
     and any at in 0..3 { is_about(:channel, lines[2 * at], lines[2 * at + 1]) }
 }
 
+// Whether the lines are these couplets, in order and with their gaps filled.
+pub spec fn is_made_of(lines: [Line], couplets: [Couplet]) -> Bool {
+  lines.size == 2 * couplets.size and every at, couplet in couplets {
+    couplet.first.can_make(lines[2 * at]) and couplet.second.can_make(lines[2 * at + 1])
+  }
+}
+
 fn compose_farewell(edit dealer: Dealer) -> (List<Line>, List<Couplet>) {
   claim is_four_couplets(result.0)
   claim claims_channel_and_parts(result.0)
+  claim is_made_of(result.0, result.1)
 
   outline = dealer.pick(outlines)
   var chosen = List<Couplet>()
@@ -103,6 +111,7 @@ fn compose_farewell(edit dealer: Dealer) -> (List<Line>, List<Couplet>) {
   var lines = List<Line>()
   for at, couplet in chosen {
     invariant lines.size == 2 * at
+    invariant is_made_of(lines, chosen[..at])
 
     // Each couplet's lines go in side by side, which is what makes the farewell rhyme.
     invariant every done in 0..at {
@@ -123,6 +132,8 @@ fn compose_farewell(edit dealer: Dealer) -> (List<Line>, List<Couplet>) {
 pub fn Eel.new(name: Str, seed: Int) -> Eel uses nothing {
   claim is_four_couplets(result.farewell)
   claim claims_channel_and_parts(result.farewell)
+  claim is_made_of(result.farewell, result.couplets)
+  claim result.name == name
 
   var dealer = Dealer.new(random.new(fnv.hash_64("{seed} {names.key(name)}")))
   title = "{dealer.pick(ranks)} of {dealer.pick(realms)}"
