@@ -104,8 +104,12 @@ fn compose_farewell(edit dealer: Dealer) -> (List<Line>, List<Couplet>) {
     invariant chosen.size == at
       and every done in 0..at { outline[done].couplets().has(chosen[done]) }
 
-    fresh = theme.couplets().filter(couplet => not chosen.any(used => used.ends_like(couplet)))
-    chosen.push(dealer.pick(fresh))
+    // Filtering the couplets themselves would copy them all.
+    offered = theme.couplets()
+    fresh = List
+      .filled_by(offered.size, place => place)
+      .filter(place => not chosen.any(used => used.ends_like(offered[place])))
+    chosen.push(offered[dealer.pick(fresh)])
   }
 
   var lines = List<Line>()
