@@ -26,6 +26,10 @@ five letters or more. What swims on is what the eel really felt.
 Type `quit` or press Ctrl-D to stop. The same name and seed bring back the same eel. Without
 `--seed`, the program picks a seed and shows it.
 
+Type `next` in place of a name, and an eel names itself: Algernon, if it can, or Beatrix, and so on
+to the likes of Beatrix Marshby-Finchley. It takes no name that you've met in this sitting, and
+repeats no couplet of the last ten eels. Its name and the seed bring it back, like any other eel.
+
 ## Writing your own verse
 
 Type `write` in place of a name, and then your verse. On a line of its own, `peek` shows what gets
@@ -60,6 +64,14 @@ apostrophes, and is compared without its capitals.
 - Making an eel reads nothing but its name and the seed. Two names bring the same scene, title and
   farewell if Stet's `unicode.name_key` takes them for the same name.
 
+**Proved,** of an eel that names itself, given the eels that the sitting has brought before it. That
+every eel on the screen comes through the sitting is only tested.
+- Its farewell is made from none of the couplets that the last ten were made from.
+- Its name is no earlier eel's, however long ago that one came. Names count as the same if Stet's
+  `unicode.name_key` takes them for the same.
+- It takes the earliest first name in src/peerage.stet that meets both rules, if there is one.
+- It's the very eel that its name and the seed would bring.
+
 **Proved,** of a reader's verse, once its words have been found and their letters counted. Those two
 jobs are only tested.
 - Each line with a word joins the end of the verse, and an undo removes just the last such line.
@@ -84,6 +96,9 @@ quotation mark is refused. A bank's words are checked in the same way as the pro
   and seven with test/verses/ byte for byte.
 - That a farewell that's typed in gives that eel's small poem and haul: in whole sittings, and for
   every line that the couplets can make.
+- That `next` finds a name at all, that the names start with Algernon to Florence and can be typed
+  back in, and that no two couplets can make the same line. Generated sittings are compared with a
+  model, two of 1,000 `next`s are searched for repeats, and six match test/next/ byte for byte.
 - That a name and seed go on bringing the same eel as the program changes, by a checksum of 2,000.
 - That capitals, extra spaces, invisible characters and how an accent was typed make no difference
   to a name, and that a whole eel comes back after other eels, after a reader's verses and in
@@ -112,7 +127,8 @@ Write it in src/couplets/, where `sad/shy` means either word, and `$drab` means 
 bank in src/vocabulary.stet. Put it at the same place in test/boasts/, with its banks spelled out,
 and read it with each choice. Put what it means in test/meanings/, and its new words in
 test/stresses.txt and test/rhymes.txt. New couplets change which eel a name brings, so the example
-above, test/slippy.txt, test/sittings/, test/verses/ and test/session.sh may need to change too.
+above, test/slippy.txt, test/sittings/, test/verses/, test/next/ and test/session.sh may need to
+change too. test/next.sh counts the couplets.
 
 To reword a line and leave the rest of every eel alone, keep its number of words, its choices in
 their places and its last word. Each word uses up a random number, even where there's no choice.
