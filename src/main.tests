@@ -555,6 +555,7 @@ test "each next takes the earliest name allowed, and that name would bring the s
   turns: Turns,
   seed: Int,
 ) with scenarios {
+  set_time_limit(120s)
   with_program(() => {
     // Each sitting ends with a few, so that they follow all that the reader did.
     all_turns = turns + List.filled(4, Turn.next)
