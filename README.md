@@ -51,45 +51,50 @@ There are two limits:
 
 ## What's checked
 
-**Proved,** of the rows of text that are made for any eel's verse. A word is a run of letters and
-apostrophes, and is compared without its capitals.
-- The large poem has the verse's words, line for line.
+**Proved,** of any eel's poems and haul, as text. A word is a run of letters and apostrophes, and is
+compared without its capitals.
+- The large poem has the farewell's words, line for line.
 - Each line of the small poem is exactly its large line's words of four letters or fewer, in order.
 - The haul is exactly the other words, in order and with no capitals, and its heading counts them.
 
 **Proved,** of any name and seed:
-- A farewell is four whole couplets from the phrasebook, with one of the allowed words in each gap.
-  So the tests of the phrasebook, below, cover every eel.
-- One of those couplets is from the list about the channel, and the last is from the partings.
-- Making an eel reads nothing but its name and the seed. Two names bring the same scene, title and
-  farewell if Stet's `unicode.name_key` takes them for the same name.
+- A farewell is four whole couplets from src/couplets/, with one of the allowed words in each gap.
+  So the tests of those couplets, below, cover every eel.
+- One of the four is from the list about the channel, and the last is from the partings.
+- An eel depends on nothing but its name and the seed.
+- The same name brings the same scene, title and farewell.
 
-**Proved,** of an eel that names itself, given the eels that the sitting has brought before it. That
-every eel on the screen comes through the sitting is only tested.
-- Its farewell is made from none of the couplets that the last ten were made from.
-- Its name is no earlier eel's, however long ago that one came. Names count as the same if Stet's
-  `unicode.name_key` takes them for the same.
+**Proved,** of an eel that names itself:
+- It repeats no couplet of the last ten eels, even with other words in the gaps.
+- It never has the same name as an earlier eel of the sitting, however long ago that one came.
 - It takes the earliest first name in src/peerage.stet that meets both rules, if there is one.
 - It's the very eel that its name and the seed would bring.
 
-**Proved,** of a reader's verse, once its words have been found and their letters counted. Those two
-jobs are only tested.
-- Each line with a word joins the end of the verse, and an undo removes just the last such line.
+These proofs take Stet's `unicode.name_key` on trust for what counts as the same name. It's only
+tested that capitals, extra spaces, invisible characters and how an accent was typed make no
+difference, and that names which really differ are kept apart.
+
+**Proved,** of the steps that a reader's verse goes through:
+- Each line of verse that has a word joins the end, and an undo removes just the last such line.
 - Exactly the words of four letters or fewer get through each line, and the haul is exactly the
   other words of the lines that were kept, both in order.
 - Wrapping a small line changes nothing but its spacing. The haul's rows have just its words, in
   order and in lower case, with commas between them.
 
-The proofs stop before those rows are set among the narration and printed. They cover the calls
-that return, so they don't rule out a crash.
+A reader's small poem as a whole is only tested. The proofs leave out finding the words, counting
+their letters, joining those that get through into a sentence, and putting every line in the poem.
+
+No proof covers the conversation: telling a command from a name or a line of verse, adding each eel
+that you meet to those remembered, and printing the results. The proofs also don't rule out a crash,
+or a `next` that searches for ever.
 
 **Checked as it's built:** a couplet has only words and the marks `, ; : . ! ?`, so a dash or a
-quotation mark is refused. A bank's words are checked in the same way as the program runs.
+quotation mark is refused. The words in src/vocabulary.stet get the same check at run time.
 
 **Only tested:**
-- That those rows are what's printed, with the right capitals and punctuation, and that nothing else
-  is said but the narration. Generated sittings are compared with a plain model word for word, and
-  six with test/slippy.txt and test/sittings/ byte for byte.
+- That an eel's poems and haul are printed, with the right capitals and punctuation, and that
+  nothing else is said but the narration. Generated sittings are compared with a plain model word
+  for word, and six with test/slippy.txt and test/sittings/ byte for byte.
 - Finding a reader's words, against a plain model, and counting their letters.
 - Making a reader's small line of its words, with a capital and a last mark, and setting those lines
   in stanzas. Also where rows break, and the commands. Generated sittings are compared with a model,
@@ -100,9 +105,7 @@ quotation mark is refused. A bank's words are checked in the same way as the pro
   back in, and that no two couplets can make the same line. Generated sittings are compared with a
   model, two of 1,000 `next`s are searched for repeats, and six match test/next/ byte for byte.
 - That a name and seed go on bringing the same eel as the program changes, by a checksum of 2,000.
-- That capitals, extra spaces, invisible characters and how an accent was typed make no difference
-  to a name, and that a whole eel comes back after other eels, after a reader's verses and in
-  another run.
+- That a whole eel comes back after other eels, after a reader's verses and in another run.
 - The conversation and the exit codes, that the narration fits a terminal, and that no two lines of
   a farewell end on the same word.
 - Metre (anapaestic tetrameter), rhyme, and "a" or "an", in every line that the couplets can make.
