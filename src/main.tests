@@ -1,4 +1,5 @@
 // These tests run the real main on a simulated machine, and read only what it prints.
+import fnv
 import unicode
 import server/scenarios { becomes_true, run_command, start_command }
 import ./eel { Eel }
@@ -577,5 +578,39 @@ test "each next takes the earliest name allowed, and that name would bring the s
     }
 
     expect session(seed, retyped) == output
+  })
+}
+
+// Each has something that a verse reads as other characters, or an Escape that starts no code.
+const odd_names: List<Text> = [
+  "O'Hara",
+  "O’Hara",
+  "O\u{2018}Hara",
+  "O\u{2bc}Hara",
+  "O\u{b4}Hara",
+  "O`Hara",
+  "\u{2bc}",
+  "Sea-dog",
+  "Sea\u{2010}dog",
+  "Sea\u{2011}dog",
+  "ﬁnn",
+  "Cliﬀ",
+  "ßeta",
+  "바라매",
+  "\u{1107}\u{119e}\u{1105}\u{119e}\u{b9e4}",
+  "Maud[D",
+  "Maud\u{1b}",
+  "Ma\u{1b}ud",
+  "Maud\u{1b}[1;",
+  "\u{1b}[?25hMaud",
+  "\u{1b}Oona",
+  "Ma\u{9b}Dud",
+  "Ma\u{206a}ud",
+]
+
+test "odd names bring the eels that they always have" with scenarios {
+  with_program(() => {
+    output = session(7, odd_names.map(name => "{name}\n\n").join(""))
+    expect fnv.hash_64(output) == 13980733159357458913
   })
 }
