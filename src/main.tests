@@ -614,3 +614,22 @@ test "odd names bring the eels that they always have" with scenarios {
     expect fnv.hash_64(output) == 13980733159357458913
   })
 }
+
+// Sittings with stray keys and pasted text, as the owner gave them.
+const arrows_in_verse: Str = embed "../test/pasting/arrows_in_verse.txt"
+const arrows_in_replies: Str = embed "../test/pasting/arrows_in_replies.txt"
+
+test "an arrow key or a colour leaves nothing in a verse" with scenarios {
+  with_program(() => {
+    typed = "write\nI mis\u{1b}[Ds you\u{1b}[3~, \u{1b}[1;5Dterribly\u{1b}OH.\n"
+      + "\u{1b}[31mI want\u{1b}[0m my sil\u{1b}[Cly mud\u{1b}pie\nsend\n"
+    expect session(1, typed) == arrows_in_verse
+  })
+}
+
+test "an arrow key leaves nothing in a name or a command" with scenarios {
+  with_program(() => {
+    typed = "\u{1b}[A\n\u{1b}[ASlip\u{1b}[Dpy\n\nwrite\nI miss you\n\u{1b}[Asend\nquit\u{1b}[D\n"
+    expect session(7, typed) == arrows_in_replies
+  })
+}
