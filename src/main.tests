@@ -633,3 +633,41 @@ test "an arrow key leaves nothing in a name or a command" with scenarios {
     expect session(7, typed) == arrows_in_replies
   })
 }
+
+// Every prompt and every command is here, and so is each way for two characters to be in one word.
+const busy_sitting =
+  "\n Sir Zoe\u{308}\n\nnext\nquite\nwrite\nI won't wave 6,600 e\u{301}te\u{301}?\n"
+    + "\nso-so [D OH sea-dog\r\npeek\nundo\nsend\nMaud\nquit\nGerald\n"
+
+// Puts some noise before each character, and starts the list again whenever it runs out.
+fn strewn(typed: Str, noise: [Text]) -> Text {
+  if noise.is_empty() { return typed }
+  chars = typed.char_list()
+  List.filled_by(chars.size, at => "{noise[at % noise.size]}{chars[at]}").join("")
+}
+
+const capitals = "ABCDEFGHIJKLMNOPQRSTUVWXYZ"
+
+fn one_of(choices: Str, number: u8) -> Char { Char(choices[Int(number) % choices.size]) }
+
+// The numbers choose its characters.
+type TerminalCode = with_bracket(List<u8>, u8) | with_o(u8)
+
+fn TerminalCode.typed(self) -> Text {
+  match self {
+    :with_bracket(middle, last) => {
+      numbers = Text.from_chars(middle.map(number => one_of("0123456789;", number)))
+      "\u{1b}[{numbers}{one_of("~" + capitals + capitals.lower_ascii(), last)}"
+    }
+    :with_o(last) => "\u{1b}O{one_of(capitals, last)}"
+  }
+}
+
+test "terminal codes make no difference to a sitting, wherever they are" (
+  runs: List<List<TerminalCode>>,
+) with scenarios {
+  with_program(() => {
+    noise = runs.map(run => run.map(code => code.typed()).join(""))
+    expect session(7, strewn(busy_sitting, noise)) == session(7, busy_sitting)
+  })
+}
