@@ -18,8 +18,13 @@ None.
    byte for byte.
 8. An eel that names itself repeats no couplet of the ten eels before it, whoever named them.
 9. An eel that names itself never takes a name that has been met in that sitting.
+10. Putting terminal codes between the characters of a line with no Escape never changes its answer.
+11. A name with no terminal code goes on bringing the eel that it always has with that seed.
 
 ## Other rules
+- Terminal codes are dropped from every line, in one pass and before anything else. A code is Escape
+  and `[`, any digits 0 to 9 and semicolons, and then one English letter or `~`. So is Escape, `O`
+  and one English capital. Any other Escape is a control character, which parts a verse's words.
 - A long word has five letters or more.
 - Capitals and punctuation are no part of a word. A small line starts with a capital and ends with a
   full stop, or with a question mark if one follows the large line's last word.

@@ -3,6 +3,7 @@ import io
 import ./draft { Draft }
 import ./names
 import ./narration
+import ./noise
 import ./page
 import ./sitting { Sitting }
 import ./typing
@@ -27,10 +28,14 @@ fn say(lines: [Text]) {
 // A tidied reply is matched to a command as one name is to another.
 fn as_command(reply: Str) -> Command? { Command.from_name(names.key(reply)) }
 
+// Every line comes through here, whether it turns out to be verse, a name or a command.
+fn read_typed(edit input: io.Reader) -> Text? {
+  noise.without_codes(try input.read_line()).utf8_lossy()
+}
+
 // Returns the next line, tidied and safe to print, or none if the reader has finished.
 fn read_reply(edit input: io.Reader) -> Text? {
-  line = try input.read_line()
-  reply = names.tidied(line.utf8_lossy())
+  reply = names.tidied(try read_typed(edit input))
   if as_command(reply) == :quit { none } else { reply }
 }
 
@@ -45,8 +50,7 @@ fn read_name(edit input: io.Reader) -> Text? {
 fn hear_reader(edit input: io.Reader) -> AfterVerse {
   say(narration.invitation())
   var verse = Draft.new()
-  while input.read_line() is some(line) {
-    typed = line.utf8_lossy()
+  while read_typed(edit input) is some(typed) {
     match as_command(names.tidied(typed)) {
       some(:peek | :undo) if verse.kept.is_empty() => say(narration.nothing_written())
       some(:peek) => say(narration.peek(verse))

@@ -104,7 +104,8 @@ table Guest  | typed: Str               | shown: Str {
   sir_gerald | " Sir \t Gerald\u{a0}\r" | "Sir Gerald"
   zoe        | "Zoe\u{308}"             | "Zoe\u{308}"
   quitter    | "quit it"                | "quit it"
-  escape     | "\u{1b}[2J"              | "\u{fffd}[2J"
+  code       | "\u{1b}[2JMaud"          | "Maud"
+  escape     | "\u{1b}[?2J"             | "\u{fffd}[?2J"
 }
 
 type Guests = List<Guest> where it.size <= 4
@@ -631,6 +632,14 @@ test "an arrow key leaves nothing in a name or a command" with scenarios {
   with_program(() => {
     typed = "\u{1b}[A\n\u{1b}[ASlip\u{1b}[Dpy\n\nwrite\nI miss you\n\u{1b}[Asend\nquit\u{1b}[D\n"
     expect session(7, typed) == arrows_in_replies
+  })
+}
+
+test "codes are dropped once, and before a line's bytes are read as text" with scenarios {
+  with_program(() => {
+    expect session(7, "\u{1b}\u{1b}[D[A\n\n").contains("What \u{fffd}[A meant:")
+    expect indented(session(7, "write\nmud\u{1b}\u{1b}[D[A\n")) == ["    Mud A."]
+    expect session(7, concat(["Zo", [0xc3], "\u{1b}[D", [0xab]])) == session(7, "Zo\u{eb}")
   })
 }
 

@@ -21,3 +21,8 @@ accents=$(printf '\314\201\314\243')
 { echo write; repeat 1000000 e; printf ' I'; repeat 250000 "$accents"; } | "$PROGRAM" > wide
 test "$(grep '^    ee' wide | wc -c)" -eq 1000005
 test "$(grep '^    I' wide | wc -c)" -eq 1000007
+
+# A word with a million terminal codes in it, and a code that never ends.
+{ echo write; printf m; repeat 1000000 '\033[1;5D'; printf 'ud\033['; repeat 1000000 ';'; } \
+  | "$PROGRAM" > codes
+grep -qx '    Mud\.' codes
