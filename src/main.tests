@@ -619,6 +619,7 @@ test "odd names bring the eels that they always have" with scenarios {
 // Sittings with stray keys and pasted text, as the owner gave them.
 const arrows_in_verse: Str = embed "../test/pasting/arrows_in_verse.txt"
 const arrows_in_replies: Str = embed "../test/pasting/arrows_in_replies.txt"
+const joined_words: Str = embed "../test/pasting/joined_words.txt"
 
 test "an arrow key or a colour leaves nothing in a verse" with scenarios {
   with_program(() => {
@@ -640,6 +641,15 @@ test "codes are dropped once, and before a line's bytes are read as text" with s
     expect session(7, "\u{1b}\u{1b}[D[A\n\n").contains("What \u{fffd}[A meant:")
     expect indented(session(7, "write\nmud\u{1b}\u{1b}[D[A\n")) == ["    Mud A."]
     expect session(7, concat(["Zo", [0xc3], "\u{1b}[D", [0xab]])) == session(7, "Zo\u{eb}")
+  })
+}
+
+test "a pasted hyphen or apostrophe keeps its word whole" with scenarios {
+  with_program(() => {
+    typed = "write\nThe old sea\u{2010}dog won\u{2018}t wave, being so\u{2011}so\n"
+      + "I don\u{b4}t care, and won\u{2bc}t cry, and can`t stay\n"
+      + "\u{2018}Well\u{2011}fed’ \u{2010} I shouldn\u{2bc}t go\u{2011}\u{2011}ever\nsend\n"
+    expect session(2, typed) == joined_words
   })
 }
 
