@@ -50,3 +50,28 @@ test "stanzas are one blank line apart, with none before the first or after the 
 
   expect small_poem(verse) == ["    Mud.", "    Pie?", "", "    ~"]
 }
+
+// The small line and the haul that a typed line gives.
+fn outcome(typed: Str) -> Text {
+  line = typing.read_line(typed)
+  (small_rows(line) + haul_rows(trap.hold_back(line))).join("\n")
+}
+
+test "every kind of apostrophe or hyphen does just what the plain one does, and stays as typed" {
+  (plain, other) = each(
+    ("'", "’"),
+    ("'", "\u{2018}"),
+    ("'", "\u{2bc}"),
+    ("'", "\u{b4}"),
+    ("'", "`"),
+    ("-", "\u{2010}"),
+    ("-", "\u{2011}"),
+  )
+
+  // These make words on both sides of the mesh, with the mark inside, doubled or at an edge.
+  pieces = ["mu", "ΟΣ", "7", "\u{301}", " ", "'", "-"]
+  for number in 0..pieces.size.pow(4) {
+    line = List.filled_by(4, at => pieces[number / pieces.size.pow(at) % pieces.size]).join("")
+    expect outcome(line.replace(plain, other)) == outcome(line).replace(plain, other)
+  }
+}
