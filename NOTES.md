@@ -62,6 +62,8 @@ None.
 - A direction mark in a verse is invisible, so it's dropped and doesn't part a word.
 - In a reader's verse, letters and digits are Unicode's letters and decimal digits, so `²`, `½` and
   `Ⅷ` part words. A Korean syllable is one letter, however it was typed.
+- In a reader's verse, U+2010 and U+2011 are hyphens just as `-` is. U+2018, U+2019, U+02BC, U+00B4
+  and the backtick are apostrophes just as `'` is. Inside a word, each is printed as typed.
 - An accent is any combining mark, including an Indic vowel sign, or a half-width kana's voicing
   mark. One that follows no letter or digit parts words.
 - Only a line feed ends a line of a verse. A lone carriage return just parts words.

@@ -5,8 +5,17 @@ import ./reading { is_word, letters, words_in }
 pub fn is_visible(char: Char) -> Bool { not unicode.is_default_ignorable(char) }
 
 pub fn counts_as_letter(char: Char) -> Bool {
-  (unicode.is_letter(char) or unicode.is_digit(char)) and not is_accent(char)
+  (unicode.is_letter(char) or unicode.is_digit(char))
+    and not is_accent(char)
+    and not is_apostrophe(char)
 }
+
+// People type all of these for an apostrophe. Unicode files U+02BC under letters.
+pub fn is_apostrophe(char: Char) -> Bool {
+  char is '\'' | '’' | '\u{2018}' | '\u{2bc}' | '\u{b4}' | '`'
+}
+
+pub fn is_hyphen(char: Char) -> Bool { char is '-' | '\u{2010}' | '\u{2011}' }
 
 // Unicode files the two voicing marks of half-width kana under letters, though they're accents.
 pub fn is_accent(char: Char) -> Bool {

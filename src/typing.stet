@@ -1,17 +1,14 @@
 // Finds the words in a line that a reader typed or pasted. Nothing is refused.
 import unicode
-import ./alphabet { counts_as_letter, is_accent, is_visible }
+import ./alphabet { counts_as_letter, is_accent, is_apostrophe, is_hyphen, is_visible }
 import ./verse { BareLine }
 
 fn is_question_mark(char: Char) -> Bool { char is '?' | '\u{ff1f}' | '\u{61f}' }  // wide, Arabic
 
 // Whether a mark that follows the letter or digit `before` stays in its word.
 fn joins(before: Char, mark: Char, after: Char) -> Bool {
-  match mark {
-    '\'' | '’' | '-' => counts_as_letter(after)
-    ',' | '.' => unicode.is_digit(before) and unicode.is_digit(after)
-    else => false
-  }
+  if is_apostrophe(mark) or is_hyphen(mark) { return counts_as_letter(after) }
+  mark is ',' | '.' and unicode.is_digit(before) and unicode.is_digit(after)
 }
 
 pub fn read_line(typed: Str) -> BareLine {
