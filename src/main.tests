@@ -620,6 +620,7 @@ test "odd names bring the eels that they always have" with scenarios {
 const arrows_in_verse: Str = embed "../test/pasting/arrows_in_verse.txt"
 const arrows_in_replies: Str = embed "../test/pasting/arrows_in_replies.txt"
 const joined_words: Str = embed "../test/pasting/joined_words.txt"
+const ligatures: Str = embed "../test/pasting/ligatures.txt"
 
 test "an arrow key or a colour leaves nothing in a verse" with scenarios {
   with_program(() => {
@@ -650,6 +651,14 @@ test "a pasted hyphen or apostrophe keeps its word whole" with scenarios {
       + "I don\u{b4}t care, and won\u{2bc}t cry, and can`t stay\n"
       + "\u{2018}Well\u{2011}fed’ \u{2010} I shouldn\u{2bc}t go\u{2011}\u{2011}ever\nsend\n"
     expect session(2, typed) == joined_words
+  })
+}
+
+test "a ligature doesn't get a long word through, and a capital doesn't make one" with scenarios {
+  with_program(() => {
+    typed = "write\nﬁrst light\nfirst light\nThe ﬂood took my ﬁnal oﬃce, and my ﬁsh\n"
+      + "ﬁne ﬂuﬀy mud\nßeta is groß\nsend\n"
+    expect session(3, typed) == ligatures
   })
 }
 
