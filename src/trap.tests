@@ -1,3 +1,4 @@
+import unicode
 import ./verse { Line }
 
 fn downstream(written: Str) -> Text { sift([Line.parse(written).bare()]).poem[0].text() }
@@ -42,4 +43,32 @@ test "words in any alphabet are measured by their letters, and not their bytes" 
 
 test "a line whose words are all caught is a ripple, even if it was a question" {
   expect downstream(each("Farewell, minnows!", "Really?")) == "~"
+}
+
+// Counts the letters that a reader sees, without the trap's help. It doesn't suit Korean.
+fn letters_seen(word: Str) -> Int {
+  word.char_list().sum(char => {
+    spelled = if char is '\u{fb00}'..='\u{fb06}' { unicode.nfkd("{char}") } else { "{char}" }
+    spelled.char_list().count(part => unicode.is_letter(part) and part != '\u{2bc}')
+  })
+}
+
+// Only a letter that has a case can be printed as another, so this tries each of those.
+test "no long word is printed in a small line, and no short one in the haul" {
+  (before, after) = each(("", "a"), ("", "aa"), ("", "aaa"), ("", "aaaa"), ("a", "a"), ("aaa", ""))
+  for code in 0..=0x1ffff {
+    char = Char.of(u32(code)) else continue
+    if unicode.category(char).label is not "Lu" | "Ll" | "Lt" { continue }
+    word = "{before}{char}{after}"
+    sifted = sift([BareLine { words: [word, "go"], is_question: false }])
+    printed = sifted.poem[0].text()
+    expect printed.words().filter(each_word => letters_seen(each_word) >= 5) == []
+    expect sifted.haul.filter(caught => letters_seen(unicode.lower(caught)) <= 4) == []
+
+    // A word that swims on goes without its capital only where it has to.
+    if letters_seen(word) <= 4 {
+      has_room = letters_seen(capitalized(word)) <= 4
+      expect printed == if has_room { "{capitalized(word)} go." } else { "{word} go." }
+    }
+  }
 }
