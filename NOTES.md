@@ -20,6 +20,7 @@ None.
 9. An eel that names itself never takes a name that has been met in that sitting.
 10. Putting terminal codes between the characters of a line with no Escape never changes its answer.
 11. A name with no terminal code goes on bringing the eel that it always has with that seed.
+12. No word of five letters or more is printed in a small poem, and no shorter one is in the haul.
 
 ## Other rules
 - Terminal codes are dropped from every line, in one pass and before anything else. A code is Escape
@@ -68,5 +69,8 @@ None.
   mark. One that follows no letter or digit parts words.
 - Only a line feed ends a line of a verse. A lone carriage return just parts words.
 - A small line that starts with a digit, or in an alphabet with no capitals, gets no capital. A
-  ligature there is spelled out, so "ﬁn" becomes "Fin".
+  letter with no capital of its own is spelled out there, so "ﬁn" becomes "Fin" and "ßet" "Sset". If
+  that would give its word five letters or more, as with "ßeta", the line gets no capital.
+- Each of the ligatures U+FB00 to U+FB06 counts as the two or three letters that it joins, and is
+  otherwise printed as typed. Any other letter, such as "ß", counts as one.
 - A seed is any 64-bit signed whole number. A bad option exits with 2, and unreadable input with 1.

@@ -23,6 +23,14 @@ pub fn is_accent(char: Char) -> Bool {
     or char is '\u{ff9e}' | '\u{ff9f}'
 }
 
+fn letters_in(char: Char) -> Int {
+  match char {
+    'ﬀ' | 'ﬁ' | 'ﬂ' | 'ﬅ' | 'ﬆ' => 2
+    'ﬃ' | 'ﬄ' => 3
+    else => if counts_as_letter(char) { 1 } else { 0 }
+  }
+}
+
 pub fn letter_count(word: Str) -> Int {
   claim if is_word(word) { result == letters(word) }
 
@@ -31,7 +39,7 @@ pub fn letter_count(word: Str) -> Int {
   }
 
   // A Korean syllable may have been typed whole, or as two or three letters.
-  unicode.nfc(word).char_list().count(counts_as_letter)
+  unicode.nfc(word).char_list().sum(letters_in)
 }
 
 pub fn capitalized(text: Str) -> Text {

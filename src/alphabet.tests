@@ -7,10 +7,18 @@ test "an accent adds nothing" {
   expect letter_count(each("été", "e\u{301}te\u{323}\u{301}", "किताब", "ウナギ", "ｳﾅｷﾞ")) == 3
 }
 
+test "a Latin ligature counts as the letters that it joins, and any other letter as one" {
+  expect letter_count(each("ﬀab", "aﬁb", "abﬂ", "ﬃa", "aﬄ", "ﬅﬆ", "ßæœĳ", "ǆևﬓﻻ")) == 4
+}
+
 test "every character counts the same, whole or taken apart" {
   for code in 0..=0x2ffff {
     char = Char.of(u32(code)) else continue
-    expected = if counts_as_letter(char) { 1 } else { 0 }
+    expected = match char {
+      '\u{fb00}'..='\u{fb06}' => unicode.nfkd("{char}").size
+      else => if counts_as_letter(char) { 1 } else { 0 }
+    }
+
     expect letter_count("{char}") == expected and letter_count(unicode.nfd("{char}")) == expected
   }
 }

@@ -74,7 +74,9 @@ pub fn SmallLine.text(self) -> Text {
     reading.spaces_keep_words(@words, @words.map(word => word.bytes.lower_ascii()))
   }
 
-  sentence = capitalized(@words.join(" "))
+  // A capital can add letters, as when ß is spelled out, and mustn't make a short word long.
+  joined = @words.join(" ")
+  sentence = if slips_through(capitalized(@words[0])) { capitalized(joined) } else { joined }
   stop = if @is_question { "?" } else { "." }
   proof reading.gap_adds_no_word(sentence, stop)
   sentence + stop

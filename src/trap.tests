@@ -41,6 +41,19 @@ test "words in any alphabet are measured by their letters, and not their bytes" 
   expect sifted.poem[0].text() == "Моё море." and sifted.haul == ["прощай", "10,000"]
 }
 
+test "a line gets no capital if that would make its first word long" {
+  (first, expected) = each(
+    ("ßeta", "ßeta mud."),
+    ("ßet", "Sset mud."),
+    ("ß'e-t", "Ss'e-t mud."),
+    ("ﬁne", "Fine mud."),
+    ("ǰack", "J\u{30c}ack mud."),
+    ("ևabc", "ևabc mud."),
+  )
+
+  expect SmallLine { words: [first, "mud"], is_question: false }.text() == expected
+}
+
 test "a line whose words are all caught is a ripple, even if it was a question" {
   expect downstream(each("Farewell, minnows!", "Really?")) == "~"
 }
