@@ -621,6 +621,8 @@ const arrows_in_verse: Str = embed "../test/pasting/arrows_in_verse.txt"
 const arrows_in_replies: Str = embed "../test/pasting/arrows_in_replies.txt"
 const joined_words: Str = embed "../test/pasting/joined_words.txt"
 const ligatures: Str = embed "../test/pasting/ligatures.txt"
+const marked_commands: Str = embed "../test/pasting/marked_commands.txt"
+const marked_names: Str = embed "../test/pasting/marked_names.txt"
 
 test "an arrow key or a colour leaves nothing in a verse" with scenarios {
   with_program(() => {
@@ -659,6 +661,20 @@ test "a ligature doesn't get a long word through, and a capital doesn't make one
     typed = "write\nﬁrst light\nfirst light\nThe ﬂood took my ﬁnal oﬃce, and my ﬁsh\n"
       + "ﬁne ﬂuﬀy mud\nßeta is groß\nsend\n"
     expect session(3, typed) == ligatures
+  })
+}
+
+test "a direction mark doesn't stop a command" with scenarios {
+  with_program(() => {
+    typed = "\u{200f}write\nI miss you\nI am hardly sad\nundo\u{200e}\n\u{202b}peek\u{202c}\n"
+      + "send\u{200f}\n\u{2067}quit\u{2069}\n"
+    expect session(4, typed) == marked_commands
+  })
+}
+
+test "a direction mark is no part of a name" with scenarios {
+  with_program(() => {
+    expect session(7, "\u{200f}\n\u{202a}Slippy\u{202c} \u{200e}\nquit\u{200f}\n") == marked_names
   })
 }
 
