@@ -715,3 +715,46 @@ test "terminal codes make no difference to a sitting, wherever they are" (
     expect session(7, strewn(busy_sitting, noise)) == session(7, busy_sitting)
   })
 }
+
+const direction_marks: List<Text> = [
+  "\u{61c}",
+  "\u{200e}",
+  "\u{200f}",
+  "\u{202a}",
+  "\u{202b}",
+  "\u{202c}",
+  "\u{202d}",
+  "\u{202e}",
+  "\u{2066}",
+  "\u{2067}",
+  "\u{2068}",
+  "\u{2069}",
+]
+
+test "no direction mark makes a difference to a sitting, wherever it is" with scenarios {
+  with_program(() => {
+    expect session(7, strewn(busy_sitting, [each(direction_marks)])) == session(7, busy_sitting)
+  })
+}
+
+type Noise = code(TerminalCode) | mark(u8)
+
+fn Noise.typed(self) -> Text {
+  match self {
+    :code(code) => code.typed()
+    :mark(number) => direction_marks[Int(number) % direction_marks.size]
+  }
+}
+
+test "codes and marks together make no difference, whatever else was typed" (
+  text: Text,
+  runs: List<List<Noise>>,
+) with scenarios {
+  with_program(() => {
+    // An Escape could join up with what follows it, or be parted from it.
+    line = text.replace("\u{1b}", "")
+    typed = "Maud{line}\n\nwrite\n{line}\nsend\n{busy_sitting}"
+    noise = runs.map(run => run.map(piece => piece.typed()).join(""))
+    expect session(7, strewn(typed, noise)) == session(7, typed)
+  })
+}
