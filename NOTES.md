@@ -18,14 +18,18 @@ None.
    byte for byte.
 8. An eel that names itself repeats no couplet of the ten eels before it, whoever named them.
 9. An eel that names itself never takes a name that has been met in that sitting.
-10. Putting terminal codes between the characters of a line with no Escape never changes its answer.
-11. A name with no terminal code goes on bringing the eel that it always has with that seed.
+10. Putting terminal codes or direction marks between the characters of a line with no Escape never
+    changes its answer.
+11. A name with no terminal code or direction mark goes on bringing the eel that it always has with
+    that seed.
 12. No word of five letters or more is printed in a small poem, and no shorter one is in the haul.
 
 ## Other rules
 - Terminal codes are dropped from every line, in one pass and before anything else. A code is Escape
   and `[`, any digits 0 to 9 and semicolons, and then one English letter or `~`. So is Escape, `O`
   and one English capital. Any other Escape is a control character, which parts a verse's words.
+- Direction marks (U+061C, U+200E, U+200F, U+202A to U+202E and U+2066 to U+2069) are dropped from
+  every line next, and are never printed.
 - A long word has five letters or more.
 - Capitals and punctuation are no part of a word. A small line starts with a capital and ends with a
   full stop, or with a question mark if one follows the large line's last word.
@@ -54,13 +58,12 @@ None.
   among the ten, and a reader's verse doesn't count. An eel that the reader names may repeat others.
 - Any line but `quit` sends an eel's verse. Quitting or ending the input there leaves it unsent.
 - The narration wraps at 76 columns of the screen. A wider word in a name is left whole.
-- Control characters, direction marks and invalid UTF-8 in a name are shown as U+FFFD, and so don't
-  count as invisible.
+- Control characters and invalid UTF-8 in a name are shown as U+FFFD, and so don't count as
+  invisible.
 - A command is matched as names are, so capitals, spaces around it and invisible characters don't
   matter. Within a verse, `write` and `next` are just lines of it.
 - A reader's line is a question if `?`, the wide `？` or the Arabic `؟` follows its last word. Each
   comes downstream as `?`.
-- A direction mark in a verse is invisible, so it's dropped and doesn't part a word.
 - In a reader's verse, letters and digits are Unicode's letters and decimal digits, so `²`, `½` and
   `Ⅷ` part words. A Korean syllable is one letter, however it was typed.
 - In a reader's verse, U+2010 and U+2011 are hyphens just as `-` is. U+2018, U+2019, U+02BC, U+00B4

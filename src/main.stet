@@ -29,9 +29,7 @@ fn say(lines: [Text]) {
 fn as_command(reply: Str) -> Command? { Command.from_name(names.key(reply)) }
 
 // Every line comes through here, whether it turns out to be verse, a name or a command.
-fn read_typed(edit input: io.Reader) -> Text? {
-  noise.without_codes(try input.read_line()).utf8_lossy()
-}
+fn read_typed(edit input: io.Reader) -> Text? { noise.cleaned(try input.read_line()) }
 
 // Returns the next line, tidied and safe to print, or none if the reader has finished.
 fn read_reply(edit input: io.Reader) -> Text? {

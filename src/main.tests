@@ -356,9 +356,9 @@ test "a farewell that's typed in gives the eel's own small poem and haul" (seed:
 
 test "the new commands are matched as quit is" with scenarios {
   with_program(() => {
-    expect session(7, " WRITE\r\nmud\npie\n\tun\u{ad}do\nPeek\u{a0}\nsEnd \u{200b}\nMaud\n")
+    expect session(7, " WRITE\r\nmud\npie\n\tun\u{ad}do\nPeek\u{a0}\nsEnd \u{200b}\u{200e}\nMaud\n")
       == session(7, "write\nmud\npie\nundo\npeek\nsend\nMaud\n")
-    expect indented(session(7, "write\nquit.\nun do\npeek\u{7}\nsend\u{200e}\n"))
+    expect indented(session(7, "write\nquit.\nun do\npeek\u{7}\nsend\u{1b}\n"))
       == ["    Quit.\n    Un do.\n    Peek.\n    Send."]
   })
 }

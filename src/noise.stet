@@ -17,7 +17,7 @@ fn code_end(line: [u8], start: Size) -> Size? {
 
 // Drops the codes that a terminal sends for keys such as the arrows, or is sent for colours. It
 // makes one pass, so what's on each side of a code never joins up into another.
-pub fn without_codes(line: [u8]) -> List<u8> {
+fn without_codes(line: [u8]) -> List<u8> {
   claim if not line.has(escape) { result == line }
 
   var kept = List<u8>(), at = 0
@@ -31,4 +31,15 @@ pub fn without_codes(line: [u8]) -> List<u8> {
   }
 
   kept
+}
+
+fn is_direction_mark(char: Char) -> Bool {
+  char is '\u{61c}' | '\u{200e}' | '\u{200f}' | '\u{202a}'..='\u{202e}' | '\u{2066}'..='\u{2069}'
+}
+
+// The codes go first, so an Escape that a direction mark parts from its `[` starts no code.
+pub fn cleaned(line: [u8]) -> Text {
+  text = without_codes(line).utf8_lossy()
+  if not text.chars.any(is_direction_mark) { return text }
+  Text.from_chars(text.chars.filter(char => not is_direction_mark(char)))
 }
