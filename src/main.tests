@@ -623,6 +623,7 @@ const joined_words: Str = embed "../test/pasting/joined_words.txt"
 const ligatures: Str = embed "../test/pasting/ligatures.txt"
 const marked_commands: Str = embed "../test/pasting/marked_commands.txt"
 const marked_names: Str = embed "../test/pasting/marked_names.txt"
+const old_korean: Str = embed "../test/pasting/old_korean.txt"
 
 test "an arrow key or a colour leaves nothing in a verse" with scenarios {
   with_program(() => {
@@ -675,6 +676,15 @@ test "a direction mark doesn't stop a command" with scenarios {
 test "a direction mark is no part of a name" with scenarios {
   with_program(() => {
     expect session(7, "\u{200f}\n\u{202a}Slippy\u{202c} \u{200e}\nquit\u{200f}\n") == marked_names
+  })
+}
+
+test "an old Korean syllable is one letter" with scenarios {
+  with_program(() => {
+    typed = "write\n\u{1107}\u{119e}\u{1105}\u{119e}\u{b9e4}\n"
+      + "\u{1106}\u{119e}\u{1109}\u{119e}\u{11af}\u{ac00}\u{11eb}\u{b2e4} "
+      + "\u{1107}\u{119e}\u{1105}\u{119e}\u{b9e4}\u{1112}\u{119e}\u{b2e4}\nsend\n"
+    expect session(5, typed) == old_korean
   })
 }
 
