@@ -1,7 +1,9 @@
 # Notes
 
 ## Open questions about the spec
-None.
+- Should the Korean fillers U+115F and U+1160 keep two syllables apart? They're invisible, so a verse
+  drops them before it counts, and a word is measured as it's printed. So bare consonants or vowels
+  that only fillers parted count as one syllable.
 
 ## Rules that must always hold
 1. The small poem is exactly the short words of the large one, in their order. A reader's large
@@ -65,7 +67,9 @@ None.
 - A reader's line is a question if `?`, the wide `？` or the Arabic `؟` follows its last word. Each
   comes downstream as `?`.
 - In a reader's verse, letters and digits are Unicode's letters and decimal digits, so `²`, `½` and
-  `Ⅷ` part words. A Korean syllable is one letter, however it was typed.
+  `Ⅷ` part words.
+- A Korean syllable, old or modern, is one letter however it was typed, and ends where Unicode's
+  rules for graphemes say it does.
 - In a reader's verse, U+2010 and U+2011 are hyphens just as `-` is. U+2018, U+2019, U+02BC, U+00B4
   and the backtick are apostrophes just as `'` is. Inside a word, each is printed as typed.
 - An accent is any combining mark, including an Indic vowel sign, or a half-width kana's voicing

@@ -31,6 +31,14 @@ fn letters_in(char: Char) -> Int {
   }
 }
 
+// A Korean syllable is one grapheme, and an old one has no single character. Graphemes won't do for
+// other alphabets, where one may hold several letters.
+fn share_syllable(before: Char, char: Char) -> Bool {
+  unicode.script(char) == :hangul
+    and unicode.script(before) == :hangul
+    and unicode.grapheme_count("{before}{char}") == 1
+}
+
 pub fn letter_count(word: Str) -> Int {
   claim if is_word(word) { result == letters(word) }
 
@@ -38,8 +46,14 @@ pub fn letter_count(word: Str) -> Int {
     return word.bytes.count(byte => byte.is_letter() or byte.is_digit())
   }
 
-  // A Korean syllable may have been typed whole, or as two or three letters.
-  unicode.nfc(word).char_list().sum(letters_in)
+  // A letter counts the same whether it was typed whole or in parts.
+  chars = unicode.nfc(word).char_list()
+  var count = 0
+  for at, char in chars {
+    if at == 0 or not share_syllable(chars[at - 1], char) { count += letters_in(char) }
+  }
+
+  count
 }
 
 pub fn capitalized(text: Str) -> Text {

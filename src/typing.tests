@@ -22,6 +22,11 @@ test "invisible characters are dropped before anything else is decided" {
     == ["magnificent", "so-so"]
 }
 
+test "a Korean filler is invisible too, and isn't kept" {
+  expect words_of("\u{1100}\u{1160}\u{1102}\u{1160} \u{115f}\u{1161}")
+    == ["\u{1100}\u{1102}", "\u{1161}"]
+}
+
 test "anything else parts words" {
   gap = each("\u{0}", "\u{7}", "\r", "\u{85}", "\u{2028}", "\u{a0}", "\u{fffd}", "_", "🐟", "²")
   expect words_of("mud{gap}pie") == ["mud", "pie"]
