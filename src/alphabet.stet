@@ -31,10 +31,15 @@ fn letters_in(char: Char) -> Int {
   }
 }
 
-// A Korean syllable is one grapheme, and an old one has no single character. Graphemes won't do for
-// other alphabets, where one may hold several letters.
+// A consonant or a vowel that Korean syllables are built from. Old ones can only be typed that way.
+fn is_jamo(char: Char) -> Bool {
+  char is '\u{1100}'..='\u{11ff}' | '\u{a960}'..='\u{a97f}' | '\u{d7b0}'..='\u{d7ff}'
+}
+
+// A Korean syllable is one grapheme. In other alphabets, a grapheme may hold several letters.
 fn share_syllable(before: Char, char: Char) -> Bool {
-  unicode.script(char) == :hangul
+  (is_jamo(before) or is_jamo(char))
+    and unicode.script(char) == :hangul
     and unicode.script(before) == :hangul
     and unicode.grapheme_count("{before}{char}") == 1
 }
@@ -47,10 +52,10 @@ pub fn letter_count(word: Str) -> Int {
   }
 
   // A letter counts the same whether it was typed whole or in parts.
-  chars = unicode.nfc(word).char_list()
-  var count = 0
-  for at, char in chars {
-    if at == 0 or not share_syllable(chars[at - 1], char) { count += letters_in(char) }
+  var count = 0, before: Char = ' '
+  for char in unicode.nfc(word).chars {
+    if not share_syllable(before, char) { count += letters_in(char) }
+    before = char
   }
 
   count

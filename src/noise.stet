@@ -39,7 +39,7 @@ fn is_direction_mark(char: Char) -> Bool {
 
 // The codes go first, so an Escape that a direction mark parts from its `[` starts no code.
 pub fn cleaned(line: [u8]) -> Text {
-  text = without_codes(line).utf8_lossy()
-  if not text.chars.any(is_direction_mark) { return text }
+  text = if line.has(escape) { without_codes(line).utf8_lossy() } else { line.utf8_lossy() }
+  if text.is_ascii() or not text.chars.any(is_direction_mark) { return text }
   Text.from_chars(text.chars.filter(char => not is_direction_mark(char)))
 }
