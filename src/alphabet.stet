@@ -44,6 +44,16 @@ fn share_syllable(before: Char, char: Char) -> Bool {
     and unicode.grapheme_count("{before}{char}") == 1
 }
 
+fn composed_letter_count(word: Str) -> Int {
+  var count = 0, before: Char = ' '
+  for char in word.chars {
+    if not share_syllable(before, char) { count += letters_in(char) }
+    before = char
+  }
+
+  count
+}
+
 pub fn letter_count(word: Str) -> Int {
   claim if is_word(word) { result == letters(word) }
 
@@ -52,13 +62,7 @@ pub fn letter_count(word: Str) -> Int {
   }
 
   // A letter counts the same whether it was typed whole or in parts.
-  var count = 0, before: Char = ' '
-  for char in unicode.nfc(word).chars {
-    if not share_syllable(before, char) { count += letters_in(char) }
-    before = char
-  }
-
-  count
+  composed_letter_count(unicode.nfc(word))
 }
 
 pub fn capitalized(text: Str) -> Text {
