@@ -18,8 +18,6 @@ fn code_end(line: [u8], start: Size) -> Size? {
 // Drops the codes that a terminal sends for keys such as the arrows, or is sent for colours. It
 // makes one pass, so what's on each side of a code never joins up into another.
 fn without_codes(line: [u8]) -> List<u8> {
-  claim if not line.has(escape) { result == line }
-
   var kept = List<u8>(), at = 0
   while at < line.size {
     if code_end(line, at) is some(end) {
@@ -39,6 +37,11 @@ fn is_direction_mark(char: Char) -> Bool {
 
 // The codes go first, so an Escape that a direction mark parts from its `[` starts no code.
 pub fn cleaned(line: [u8]) -> Text {
+  // A line with no Escape and no direction mark is read just as it was typed.
+  claim if not line.has(escape) and not line.utf8_lossy().chars.any(is_direction_mark) {
+    result == line.utf8_lossy()
+  }
+
   text = if line.has(escape) { without_codes(line).utf8_lossy() } else { line.utf8_lossy() }
   if text.is_ascii() or not text.chars.any(is_direction_mark) { return text }
   Text.from_chars(text.chars.filter(char => not is_direction_mark(char)))
