@@ -31,7 +31,7 @@
   and `[`, any digits 0 to 9 and semicolons, and then one English letter or `~`. So is Escape, `O`
   and one English capital. Any other Escape is a control character, which parts a verse's words.
 - Direction marks (U+061C, U+200E, U+200F, U+202A to U+202E and U+2066 to U+2069) are dropped from
-  every line next, and are never printed.
+  every line once its codes have gone, and are never printed.
 - A long word has five letters or more.
 - Capitals and punctuation are no part of a word. A small line starts with a capital and ends with a
   full stop, or with a question mark if one follows the large line's last word.

@@ -43,11 +43,18 @@ through so far, `undo` takes back a line, and `send` finishes. Ctrl-D sends it a
 
 That arrives as "I miss my mud." and "Miss me?", with a haul of seven words. Blank lines part
 stanzas. A verse can be any length, in any alphabet, and digits count as letters. "Won't" and
-"6,600" swim on, and "sea-dog" is caught whole.
+"6,600" swim on, and "sea-dog" is caught whole. So is "ﬁrst", whose ligature is two letters.
 
-There are two limits:
+## Limits
+
+- A terminal may cut a line short at about 4,000 bytes, though piped text arrives whole. Arrow keys
+  are ignored.
+- A pasted line that's only a command, such as "Quit", is obeyed.
+- A verse's capitals and punctuation follow English, so another language's own marks may part a
+  word, be lost or count as letters.
 - An apostrophe at a word's edge, as in "'tis", is lost like a quotation mark.
 - Writing with no spaces is parted only at its punctuation.
+- Names that differ in an accent or a kind of apostrophe bring different eels.
 
 ## What's checked
 
@@ -84,6 +91,9 @@ difference, and that names which really differ are kept apart.
 A reader's small poem as a whole is only tested. The proofs leave out finding the words, counting
 their letters, joining those that get through into a sentence, and putting every line in the poem.
 
+**Proved,** of dropping terminal codes and direction marks: it changes nothing in a line that has no
+Escape and no direction mark. That it drops them from other lines is only tested.
+
 No proof covers the conversation: telling a command from a name or a line of verse, adding each eel
 that you meet to those remembered, and printing the results. The proofs also don't rule out a crash,
 or a `next` that searches for ever.
@@ -95,7 +105,13 @@ quotation mark is refused. The words in src/vocabulary.stet get the same check a
 - That an eel's poems and haul are printed, with the right capitals and punctuation, and that
   nothing else is said but the narration. Generated sittings are compared with a plain model word
   for word, and six with test/slippy.txt and test/sittings/ byte for byte.
-- Finding a reader's words, against a plain model, and counting their letters.
+- That terminal codes and direction marks make no difference to a name, a command or a verse. They
+  are put between the characters of generated sittings.
+- Finding a reader's words, against a plain model, and counting their letters. Each kind of hyphen
+  and apostrophe is compared with the plain one, and Korean with Unicode's rules for a syllable.
+- That no long word is printed in a reader's small poem, and no short one in the haul, for every
+  letter that has a case. Seven sittings of stray keys and pasted text match test/pasting/ byte for
+  byte.
 - Making a reader's small line of its words, with a capital and a last mark, and setting those lines
   in stanzas. Also where rows break, and the commands. Generated sittings are compared with a model,
   and seven with test/verses/ byte for byte.
@@ -104,7 +120,8 @@ quotation mark is refused. The words in src/vocabulary.stet get the same check a
 - That `next` finds a name at all, that the names start with Algernon to Florence and can be typed
   back in, and that no two couplets can make the same line. Generated sittings are compared with a
   model, two of 1,000 `next`s are searched for repeats, and six match test/next/ byte for byte.
-- That a name and seed go on bringing the same eel as the program changes, by a checksum of 2,000.
+- That a name and seed go on bringing the same eel as the program changes, by checksums of 2,000
+  plain names and 23 odd ones.
 - That a whole eel comes back after other eels, after a reader's verses and in another run.
 - The conversation and the exit codes, that the narration fits a terminal, and that no two lines of
   a farewell end on the same word.
@@ -130,8 +147,8 @@ Write it in src/couplets/, where `sad/shy` means either word, and `$drab` means 
 bank in src/vocabulary.stet. Put it at the same place in test/boasts/, with its banks spelled out,
 and read it with each choice. Put what it means in test/meanings/, and its new words in
 test/stresses.txt and test/rhymes.txt. New couplets change which eel a name brings, so the example
-above, test/slippy.txt, test/sittings/, test/verses/, test/next/ and test/session.sh may need to
-change too. test/next.sh counts the couplets.
+above, test/slippy.txt, test/sittings/, test/verses/, test/next/, test/pasting/ and the checksums in
+test/session.sh and src/main.tests may need to change too. test/next.sh counts the couplets.
 
 To reword a line and leave the rest of every eel alone, keep its number of words, its choices in
 their places and its last word. Each word uses up a random number, even where there's no choice.
