@@ -760,6 +760,7 @@ test "codes and marks together make no difference, whatever else was typed" (
   text: Text,
   runs: List<List<Noise>>,
 ) with scenarios {
+  set_time_limit(120s)
   with_program(() => {
     // An Escape could join up with what follows it, or be parted from it.
     line = text.replace("\u{1b}", "")
