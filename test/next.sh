@@ -1,8 +1,7 @@
 #!/bin/sh
 # Runs the built program on long sittings of eels that name themselves, and reads what it prints.
 set -e
-
-repeat() { awk -v times="$1" -v text="$2" 'BEGIN { while (times--) printf "%s", text }'; }
+. "$(dirname "$0")/helpers.sh"
 
 # Counts the eels, the different couplets, and the names and couplets that an eel other than Maud
 # repeats. A couplet is told by the lengths and the outer words of its lines, where there's no gap.
@@ -27,7 +26,7 @@ tally() {
 
 repeat 1000 'next\n\n' | "$PROGRAM" --seed 7 > alone
 test "$(tally alone)" = "1000 eels, 78 couplets, 0 repeats"
-test "$(awk 'length > 76' alone | wc -l)" -eq 0
+fits_terminal alone
 
 # Each eel's name brings it back.
 sed -n 's/^What \(.*\) meant:$/\1/p' alone | sed G | "$PROGRAM" --seed 7 | cmp - alone

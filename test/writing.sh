@@ -1,8 +1,7 @@
 #!/bin/sh
 # Runs the built program on very large verses, and counts the words that come out.
 set -e
-
-repeat() { awk -v times="$1" -v text="$2" 'BEGIN { while (times--) printf "%s", text }'; }
+. "$(dirname "$0")/helpers.sh"
 
 # Many lines, half of which are taken back.
 { echo write; repeat 100000 'I never go\n\n'; repeat 50000 'undo\n'; } | "$PROGRAM" > many
@@ -14,7 +13,7 @@ grep -qx "The day's haul, 50,000 long words:" many
 { echo write; repeat 200000 'oh miserable mud '; } | "$PROGRAM" > long
 test "$(grep -ow mud long | wc -l)" -eq 200000
 test "$(grep -ow miserable long | wc -l)" -eq 200000
-test "$(awk 'length > 76' long | wc -l)" -eq 0
+fits_terminal long
 
 # One long word, and a short one with a great many accents.
 accents=$(printf '\314\201\314\243')
