@@ -43,6 +43,7 @@ fn meanings(theme: Theme) -> List<Couplet> {
   })
 }
 
+// This doesn't call Choice.words, since the code that these tests check relies on that.
 fn options(slot: pattern.Slot) -> List<Spelling> {
   match slot.choice {
     :from_bank(bank) => bank.words()
@@ -62,6 +63,11 @@ fn every_line(from: Pattern) -> List<Line> {
 
 fn patterns(couplets: [Couplet]) -> List<Pattern> {
   couplets.flat_map(couplet => [couplet.first, couplet.second])
+}
+
+// Every large line that a theme's couplets can make.
+fn lines_about(theme: Theme) -> List<Line> {
+  patterns(theme.couplets()).flat_map(boast => every_line(boast))
 }
 
 fn spelled_out(boast: Pattern) -> Text {
@@ -89,8 +95,7 @@ test "every line comes out of the trap as the sentence that was meant" {
 
 // Otherwise two couplets could count as different, and still sound like a repeat.
 test "no line can be made in two ways" {
-  boasts = patterns(Theme.all.flat_map(theme => theme.couplets()))
-  lines = boasts.flat_map(boast => every_line(boast)).map(line => line.text())
+  lines = Theme.all.flat_map(theme => lines_about(theme)).map(line => line.text())
   expect Set.of(lines).size == lines.size
 }
 
@@ -108,21 +113,21 @@ fn has_wrong_article(text: Str) -> Bool {
 expect has_wrong_article("I am a eel.") and has_wrong_article("An duck")
 
 test "in both poems, a and an suit the word that follows" {
-  lines = patterns(each(Theme.all).couplets()).flat_map(boast => every_line(boast))
+  lines = lines_about(each(Theme.all))
   texts = lines.map(line => line.text())
     + trap.sift(lines.map(line => line.bare())).poem.map(line => line.text())
   expect texts.filter(text => has_wrong_article(text)) == []
 }
 
 test "every line loses a word to the trap, and fits a terminal" {
-  for line in patterns(each(Theme.all).couplets()).flat_map(boast => every_line(boast)) {
+  for line in lines_about(each(Theme.all)) {
     expect trap.sift([line.bare()]).haul.size > 0
     expect line.text().size <= 72
   }
 }
 
 test "every line is the same to the trap when a reader types it" {
-  for line in patterns(each(Theme.all).couplets()).flat_map(boast => every_line(boast)) {
+  for line in lines_about(each(Theme.all)) {
     expect trap.let_through(typing.read_line(line.text())).text()
       == trap.let_through(line.bare()).text()
     expect trap.hold_back(typing.read_line(line.text())).join(" ").lower_ascii()
@@ -178,7 +183,7 @@ expect not scans(Line.parse("My deplorable mud I shall miss never"))
 expect not scans(Line.parse("I never shall miss my mud"))
 
 test "every line scans" {
-  lines = patterns(each(Theme.all).couplets()).flat_map(boast => every_line(boast))
+  lines = lines_about(each(Theme.all))
   expect lines.filter(line => not scans(line)).map(line => line.text()) == []
 }
 
