@@ -104,22 +104,22 @@ quotation mark is refused. The words in src/vocabulary.stet get the same check a
 **Only tested:**
 - That an eel's poems and haul are printed, with the right capitals and punctuation, and that
   nothing else is said but the narration. Generated sittings are compared with a plain model word
-  for word, and six with test/slippy.txt and test/sittings/ byte for byte.
+  for word, and six with test/transcripts/ byte for byte.
 - That terminal codes and direction marks make no difference to a name, a command or a verse. They
   are put between the characters of generated sittings.
 - Finding a reader's words, against a plain model, and counting their letters. Each kind of hyphen
   and apostrophe is compared with the plain one, and Korean with Unicode's rules for a syllable.
 - That no long word is printed in a reader's small poem, and no short one in the haul, for every
-  letter that has a case. Seven sittings of stray keys and pasted text match test/pasting/ byte for
+  letter that has a case. Seven sittings of stray keys and pasted text match test/transcripts/ byte for
   byte.
 - Making a reader's small line of its words, with a capital and a last mark, and setting those lines
   in stanzas. Also where rows break, and the commands. Generated sittings are compared with a model,
-  and seven with test/verses/ byte for byte.
+  and seven with test/transcripts/ byte for byte.
 - That a farewell that's typed in gives that eel's small poem and haul: in whole sittings, and for
   every line that the couplets can make.
 - That `next` finds a name at all, that the names start with Algernon to Florence and can be typed
   back in, and that no two couplets can make the same line. Generated sittings are compared with a
-  model, two of 1,000 `next`s are searched for repeats, and six match test/next/ byte for byte.
+  model, two of 1,000 `next`s are searched for repeats, and six match test/transcripts/ byte for byte.
 - That a name and seed go on bringing the same eel as the program changes, by checksums of 2,000
   plain names and 23 odd ones.
 - That a whole eel comes back after other eels, after a reader's verses and in another run.
@@ -139,7 +139,7 @@ but no test can tell whether a copy was read with care.
 | The large poems | test/boasts/ |
 | The small poems | test/meanings/ |
 | The scenes with the families, and the eels' titles | test/scenes.txt |
-| The narration around them | test/slippy.txt, test/verses/ |
+| The narration around them | test/transcripts/ |
 
 ## Adding a couplet
 
@@ -147,7 +147,7 @@ Write it in src/couplets/, where `sad/shy` means either word, and `$drab` means 
 bank in src/vocabulary.stet. Put it at the same place in test/boasts/, with its banks spelled out,
 and read it with each choice. Put what it means in test/meanings/, and its new words in
 test/stresses.txt and test/rhymes.txt. New couplets change which eel a name brings, so the example
-above, test/slippy.txt, test/sittings/, test/verses/, test/next/, test/pasting/ and the checksums in
+above, test/transcripts/ and the checksums in
 test/session.sh and src/main.tests may need to change too. test/next.sh counts the couplets.
 
 To reword a line and leave the rest of every eel alone, keep its number of words, its choices in

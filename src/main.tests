@@ -1,5 +1,6 @@
 // These tests run the real main on a simulated machine, and read only what it prints.
 import fnv
+import json
 import unicode
 import server/scenarios { becomes_true, run_command, start_command }
 import ./eel { Eel }
@@ -11,6 +12,30 @@ fn session(seed: Int, input: [u8]) -> Text {
   run = run_command("--seed={seed}", input: input)
   expect run.exit_code == 0 and run.stderr == ""
   run.stdout
+}
+
+// A whole sitting. Its file has a line for the seed, a JSON string for each line that was typed,
+// and then all that was printed.
+data Transcript { seed: Int, typed: Text, printed: Text }
+
+const transcript_files = embed "../test/transcripts/"
+
+fn transcript(name: Str) -> Transcript {
+  (_, bytes) = transcript_files.first_where(((path, _)) => path == "{name}.txt")
+    else panic("there's no transcript named {name}")
+  text = bytes.utf8() else panic("a transcript isn't UTF-8")
+  (heading, some(printed)) = text.cut_text("\nprinted:\n") else panic("a transcript has no output")
+  rows = heading.lines()
+  seed = rows[0].strip_prefix("seed: ")?.to_int() else panic("a transcript has no seed")
+  lines = rows[1..].map(row => json.decode<Text>(row.trim_prefix("typed: ")))
+  Transcript { seed, typed: lines.join(""), printed }
+}
+
+fn expect_transcript(name: Str) {
+  recorded = transcript(name)
+  with_program(() => {
+    expect session(recorded.seed, recorded.typed) == recorded.printed
+  })
 }
 
 // Each eel has three indented paragraphs: its large poem, its small poem and the haul.
@@ -27,37 +52,25 @@ fn is_short(word: Str) -> Bool { word.replace("'", "").size <= 4 }
 
 expect is_short("won't") and not is_short("mustn't")
 
-// A whole sitting, as it has been proofread. It also pins which eel a name and a seed bring.
-const slippy: Str = embed "../test/slippy.txt"
-
 test "the README's eel is printed exactly as it was proofread" with scenarios {
-  with_program(() => { expect session(7, "Slippy\n\n") == slippy })
+  expect_transcript("eels/slippy")
 }
 
-// More whole sittings, as the owner gave them.
-const percival: Str = embed "../test/sittings/percival.txt"
-const nigel: Str = embed "../test/sittings/nigel.txt"
-const gerald: Str = embed "../test/sittings/gerald.txt"
-const slippy_then_gerald: Str = embed "../test/sittings/slippy_then_gerald.txt"
-const horace: Str = embed "../test/sittings/horace.txt"
-
 test "an eel with no reworded line is as it always was" with scenarios {
-  with_program(() => { expect session(70, "Percival\n\nquit\n") == percival })
+  expect_transcript("eels/percival")
 }
 
 test "the care in laying each rock is credited to the engineers" with scenarios {
-  with_program(() => { expect session(12, "Nigel\n\n") == nigel })
+  expect_transcript("eels/nigel")
 }
 
 test "the families' planning goes over the eel's head, whichever eel came first" with scenarios {
-  with_program(() => {
-    expect session(1, "Gerald\n\n") == gerald
-    expect session(1, "Slippy\n\n  GERALD \nquit\n") == slippy_then_gerald
-  })
+  expect_transcript("eels/gerald")
+  expect_transcript("eels/slippy_then_gerald")
 }
 
 test "the families turn the flow by moving a rock" with scenarios {
-  with_program(() => { expect session(6, "Horace\n\n") == horace })
+  expect_transcript("eels/horace")
 }
 
 // What should be said about one eel, apart from where the lines break.
@@ -188,7 +201,8 @@ test "quitting or ending the input leaves the verse unsent" with scenarios {
 
 test "any line but quit sends the verse" with scenarios {
   with_program(() => {
-    expect session(7, "Slippy\n" + each("Maud\n", " \n", "quite\n", "no")) == slippy
+    reply = each("Maud\n", " \n", "quite\n", "no")
+    expect session(7, "Slippy\n{reply}") == transcript("eels/slippy").printed
   })
 }
 
@@ -279,71 +293,30 @@ test "a seed that isn't a whole number is refused" with scenarios {
   })
 }
 
-// Sittings in which the reader writes, as the owner gave them.
-const verse_then_slippy: Str = embed "../test/verses/verse_then_slippy.txt"
-const revised: Str = embed "../test/verses/revised.txt"
-const pasted: Str = embed "../test/verses/pasted.txt"
-const stanzas: Str = embed "../test/verses/stanzas.txt"
-const brief: Str = embed "../test/verses/brief.txt"
-const unsent: Str = embed "../test/verses/unsent.txt"
-const alphabets: Str = embed "../test/verses/alphabets.txt"
-
 test "a reader's verse goes through the trap, and then an eel can be named" with scenarios {
-  with_program(() => {
-    typed = "write\nI certainly never miss my miserable provincial mud;\n"
-      + "Would anyone, frankly, miss me?\nsend\nSlippy\n\n"
-    expect session(7, typed) == verse_then_slippy
-  })
+  expect_transcript("verses/verse_then_slippy")
 }
 
 test "a verse can be peeked at and taken back, and any other line joins it" with scenarios {
-  with_program(() => {
-    typed = "\n  WRITE \npeek\nundo\nI am hardly a poet.\n\nI despise every puddle.\n Peek\n\n"
-      + "UNDO\nI love nothing about this pond.\npeek\nSend!\nwrite\nsend\nquit\n"
-    expect session(1, typed) == revised
-  })
+  expect_transcript("verses/revised")
 }
 
-test "pasted text is parted into words" with scenarios {
-  with_program(() => {
-    typed = "write\n“Won’t the old sea-dog wave?” she asked.\n"
-      + "'tis hardly mud—my so-so mud--darling,alas\n6,600 years, 10,000 eels, 3.5 weirs\n"
-      + "(e\u{301}te\u{301}, naïve CAFÉ; mag\u{ad}nif\u{ad}icent mu\u{200b}d\u{7}pie 🐟)\n"
-      + "\"Прощай, мой дом?!\"\nsend\n"
-    expect session(2, typed) == pasted
-  })
-}
+test "pasted text is parted into words" with scenarios { expect_transcript("words/pasted") }
 
 test "stanzas are kept, a long line wraps, and the end of the input sends" with scenarios {
-  with_program(() => {
-    typed = "write\n\n* * *\nFarewell, ungrateful minnows!\n\n---\n\n"
-      + "I go to the sea and I do not know the way and I do not want to go and I "
-      + "wish you had come with me, obviously.\n\n"
-    expect session(3, typed) == stanzas
-  })
+  expect_transcript("verses/stanzas")
 }
 
 test "a verse may have no word, one long word or none" with scenarios {
-  with_program(() => {
-    typed =
-      "write\nMagnificent!\nundo\n\nsend\nwrite\nI am hardly sad\nsend\nwrite\n" + "i miss my mud"
-    expect session(4, typed) == brief
-  })
+  expect_transcript("verses/brief")
 }
 
 test "an eel may be named Peek and sent by write, and quit leaves a verse unsent" with scenarios {
-  with_program(() => {
-    typed = "Peek\nwrite\nwrite\nI shall never say it.\nquit\nsend\n"
-    expect session(5, typed) == unsent
-  })
+  expect_transcript("commands/named_peek")
 }
 
 test "the haul is laid out by columns of the screen" with scenarios {
-  with_program(() => {
-    typed = "write\nNaïveté, déjà, fiancée, protégée, soufflé, crêpes, éclairs, purées, île, "
-      + "piñata, smörgåsbord, Ærøskøbing\nうなぎ、うみへかえる。\nsend\n"
-    expect session(6, typed) == alphabets
-  })
+  expect_transcript("verses/alphabets")
 }
 
 test "a farewell that's typed in gives the eel's own small poem and haul" (seed: Int)
@@ -474,42 +447,24 @@ test "verses are answered as the model says, and leave the next eel alone" (
   })
 }
 
-// Sittings in which eels name themselves, as the owner gave them.
-const algernon: Str = embed "../test/next/algernon.txt"
-const three_in_a_row: Str = embed "../test/next/three_in_a_row.txt"
-const names_taken: Str = embed "../test/next/names_taken.txt"
-const next_unsent: Str = embed "../test/next/unsent.txt"
-const after_verse: Str = embed "../test/next/after_verse.txt"
-const named_next: Str = embed "../test/next/named_next.txt"
+test "next brings an eel that names itself" with scenarios { expect_transcript("next/algernon") }
 
-test "next brings an eel that names itself" with scenarios {
-  with_program(() => { expect session(7, "next\n\n") == algernon })
-}
-
-test "next is matched as write is" with scenarios {
-  with_program(() => {
-    expect session(3, "next\n\n  NEXT \n\nNe\u{200b}xt\n\nquit\n") == three_in_a_row
-  })
-}
+test "next is matched as write is" with scenarios { expect_transcript("next/three_in_a_row") }
 
 test "an eel doesn't take a name that the reader has given" with scenarios {
-  with_program(() => {
-    expect session(11, " ALGERNON\n\ncuthbert\n\nnext\n\nnext\nquit\n") == names_taken
-  })
+  expect_transcript("next/names_taken")
 }
 
 test "at an eel's Enter prompt, next only sends its verse" with scenarios {
-  with_program(() => { expect session(20, "Slippy\nnext\n\nnext\n") == next_unsent })
+  expect_transcript("next/unsent")
 }
 
 test "within a verse, next is just a line and a name isn't met" with scenarios {
-  with_program(() => {
-    expect session(30, "write\nAlgernon\nnext\nsend\nnext\n\n") == after_verse
-  })
+  expect_transcript("next/after_verse")
 }
 
 test "only next itself lets an eel name itself" with scenarios {
-  with_program(() => { expect session(41, "Next!\n\nnext\n\n") == named_next })
+  expect_transcript("next/named_next")
 }
 
 // Tells a couplet by its first line as it's printed, whichever words are in its gaps.
@@ -616,28 +571,12 @@ test "odd names bring the eels that they always have" with scenarios {
   })
 }
 
-// Sittings with stray keys and pasted text, as the owner gave them.
-const arrows_in_verse: Str = embed "../test/pasting/arrows_in_verse.txt"
-const arrows_in_replies: Str = embed "../test/pasting/arrows_in_replies.txt"
-const joined_words: Str = embed "../test/pasting/joined_words.txt"
-const ligatures: Str = embed "../test/pasting/ligatures.txt"
-const marked_commands: Str = embed "../test/pasting/marked_commands.txt"
-const marked_names: Str = embed "../test/pasting/marked_names.txt"
-const old_korean: Str = embed "../test/pasting/old_korean.txt"
-
 test "an arrow key or a colour leaves nothing in a verse" with scenarios {
-  with_program(() => {
-    typed = "write\nI mis\u{1b}[Ds you\u{1b}[3~, \u{1b}[1;5Dterribly\u{1b}OH.\n"
-      + "\u{1b}[31mI want\u{1b}[0m my sil\u{1b}[Cly mud\u{1b}pie\nsend\n"
-    expect session(1, typed) == arrows_in_verse
-  })
+  expect_transcript("noise/arrows_in_verse")
 }
 
 test "an arrow key leaves nothing in a name or a command" with scenarios {
-  with_program(() => {
-    typed = "\u{1b}[A\n\u{1b}[ASlip\u{1b}[Dpy\n\nwrite\nI miss you\n\u{1b}[Asend\nquit\u{1b}[D\n"
-    expect session(7, typed) == arrows_in_replies
-  })
+  expect_transcript("noise/arrows_in_replies")
 }
 
 test "codes are dropped once, and before a line's bytes are read as text" with scenarios {
@@ -649,44 +588,22 @@ test "codes are dropped once, and before a line's bytes are read as text" with s
 }
 
 test "a pasted hyphen or apostrophe keeps its word whole" with scenarios {
-  with_program(() => {
-    typed = "write\nThe old sea\u{2010}dog won\u{2018}t wave, being so\u{2011}so\n"
-      + "I don\u{b4}t care, and won\u{2bc}t cry, and can`t stay\n"
-      + "\u{2018}Well\u{2011}fed’ \u{2010} I shouldn\u{2bc}t go\u{2011}\u{2011}ever\nsend\n"
-    expect session(2, typed) == joined_words
-  })
+  expect_transcript("words/joined")
 }
 
 test "a ligature doesn't get a long word through, and a capital doesn't make one" with scenarios {
-  with_program(() => {
-    typed = "write\nﬁrst light\nfirst light\nThe ﬂood took my ﬁnal oﬃce, and my ﬁsh\n"
-      + "ﬁne ﬂuﬀy mud\nßeta is groß\nsend\n"
-    expect session(3, typed) == ligatures
-  })
+  expect_transcript("words/ligatures")
 }
 
 test "a direction mark doesn't stop a command" with scenarios {
-  with_program(() => {
-    typed = "\u{200f}write\nI miss you\nI am hardly sad\nundo\u{200e}\n\u{202b}peek\u{202c}\n"
-      + "send\u{200f}\n\u{2067}quit\u{2069}\n"
-    expect session(4, typed) == marked_commands
-  })
+  expect_transcript("noise/marked_commands")
 }
 
 test "a direction mark is no part of a name" with scenarios {
-  with_program(() => {
-    expect session(7, "\u{200f}\n\u{202a}Slippy\u{202c} \u{200e}\nquit\u{200f}\n") == marked_names
-  })
+  expect_transcript("noise/marked_names")
 }
 
-test "an old Korean syllable is one letter" with scenarios {
-  with_program(() => {
-    typed = "write\n\u{1107}\u{119e}\u{1105}\u{119e}\u{b9e4}\n"
-      + "\u{1106}\u{119e}\u{1109}\u{119e}\u{11af}\u{ac00}\u{11eb}\u{b2e4} "
-      + "\u{1107}\u{119e}\u{1105}\u{119e}\u{b9e4}\u{1112}\u{119e}\u{b2e4}\nsend\n"
-    expect session(5, typed) == old_korean
-  })
-}
+test "an old Korean syllable is one letter" with scenarios { expect_transcript("words/old_korean") }
 
 // Every prompt and every command is here, and so is each way for two characters to be in one word.
 const busy_sitting =

@@ -1,3 +1,11 @@
+seed: 7
+typed: "write\n"
+typed: "I certainly never miss my miserable provincial mud;\n"
+typed: "Would anyone, frankly, miss me?\n"
+typed: "send\n"
+typed: "Slippy\n"
+typed: "\n"
+printed:
 WHAT THE EEL MEANT
 
 At Budj Bim, Gunditjmara families have guided eels through stone channels
@@ -9,6 +17,25 @@ To put a verse of your own through the trap, type write.
 To let an eel name itself, type next.
 
 An eel clears its throat. Name it, or type quit.
+
+The eel lends you its rock. Type your verse. On a line of its own, type peek
+to see what gets through, undo to take back a line, or send to finish.
+
+
+~~~~~~~~~~~~~~~~~~~~~~~~~~~~~~~~~<XXXXXXXX> ~  ~   ~    ~     ~      ~
+
+What you meant:
+
+    I miss my mud.
+    Miss me?
+
+The day's haul, 7 long words:
+
+    certainly, never, miserable, provincial, would, anyone, frankly
+
+The eel tells everyone that it taught you.
+
+The next eel clears its throat. Name it, or type quit.
 
 A Gunditjmara family is resetting a stone in the weir, to hold the water at
 just the right depth. Slippy assumes that they have come about the poetry.

@@ -1,3 +1,7 @@
+seed: 7
+typed: "Slippy\n"
+typed: "\n"
+printed:
 WHAT THE EEL MEANT
 
 At Budj Bim, Gunditjmara families have guided eels through stone channels
@@ -9,7 +13,6 @@ To put a verse of your own through the trap, type write.
 To let an eel name itself, type next.
 
 An eel clears its throat. Name it, or type quit.
-It will not perform unannounced. Name it, or type quit.
 
 A Gunditjmara family is resetting a stone in the weir, to hold the water at
 just the right depth. Slippy assumes that they have come about the poetry.
@@ -26,5 +29,28 @@ Slippy, Grand Vizier of the Damp Bit, bids you farewell:
     I want glory, though never to come home ashamed.
 
 Press Enter to send the verse down the channel.
+~~~~~~~~~~~~~~~~~~~~~~~~~~~~~~~~~<XXXXXXXX> ~  ~   ~    ~     ~      ~
+
+What Slippy meant:
+
+    I act big.
+    I am just some tube.
+    The rain sang me a song.
+    I sang back.
+    They cut into old lava with care.
+    I just took a long nap.
+    Wait for me.
+    I want to come home.
+
+The day's haul, 26 long words:
+
+    nobly, gestures, unparalleled, poise, hardly, little, making, noise,
+    ridiculous, never, certainly, never, being, strong, wonderful,
+    overseeing, things, there, portraits, depicting, suitably, framed,
+    glory, though, never, ashamed
+
+Slippy swims on to the sea, a good deal lighter.
+
+The next eel clears its throat. Name it, or type quit.
 
 The families check the weir for tomorrow. The eel takes this as a triumph.

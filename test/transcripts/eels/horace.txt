@@ -1,3 +1,7 @@
+seed: 6
+typed: "Horace\n"
+typed: "\n"
+printed:
 WHAT THE EEL MEANT
 
 At Budj Bim, Gunditjmara families have guided eels through stone channels

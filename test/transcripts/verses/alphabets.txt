@@ -1,9 +1,15 @@
+seed: 6
+typed: "write\n"
+typed: "Naïveté, déjà, fiancée, protégée, soufflé, crêpes, éclairs, purées, île, piñata, smörgåsbord, Ærøskøbing\n"
+typed: "うなぎ、うみへかえる。\n"
+typed: "send\n"
+printed:
 WHAT THE EEL MEANT
 
 At Budj Bim, Gunditjmara families have guided eels through stone channels
 for thousands of years. The eels believe the route was their own idea.
 
-To meet today's eels again, use their names and --seed 1
+To meet today's eels again, use their names and --seed 6
 
 To put a verse of your own through the trap, type write.
 To let an eel name itself, type next.
@@ -18,12 +24,13 @@ to see what gets through, undo to take back a line, or send to finish.
 
 What you meant:
 
-    I miss you.
-    I want my mud pie.
+    Déjà île.
+    うなぎ.
 
-The day's haul, 2 long words:
+The day's haul, 11 long words:
 
-    terribly, silly
+    naïveté, fiancée, protégée, soufflé, crêpes, éclairs, purées, piñata,
+    smörgåsbord, ærøskøbing, うみへかえる
 
 The eel tells everyone that it taught you.
 

@@ -1,3 +1,12 @@
+seed: 3
+typed: "next\n"
+typed: "\n"
+typed: "  NEXT \n"
+typed: "\n"
+typed: "Ne\u200bxt\n"
+typed: "\n"
+typed: "quit\n"
+printed:
 WHAT THE EEL MEANT
 
 At Budj Bim, Gunditjmara families have guided eels through stone channels

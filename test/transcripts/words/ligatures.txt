@@ -1,52 +1,41 @@
+seed: 3
+typed: "write\n"
+typed: "ﬁrst light\n"
+typed: "first light\n"
+typed: "The ﬂood took my ﬁnal oﬃce, and my ﬁsh\n"
+typed: "ﬁne ﬂuﬀy mud\n"
+typed: "ßeta is groß\n"
+typed: "send\n"
+printed:
 WHAT THE EEL MEANT
 
 At Budj Bim, Gunditjmara families have guided eels through stone channels
 for thousands of years. The eels believe the route was their own idea.
 
-To meet today's eels again, use their names and --seed 1
+To meet today's eels again, use their names and --seed 3
 
 To put a verse of your own through the trap, type write.
 To let an eel name itself, type next.
 
 An eel clears its throat. Name it, or type quit.
-It will not perform unannounced. Name it, or type quit.
 
 The eel lends you its rock. Type your verse. On a line of its own, type peek
 to see what gets through, undo to take back a line, or send to finish.
-
-
-Nothing is written yet.
-
-
-Nothing is written yet.
-
-
-    I am a poet.
-
-    I.
-
-
-Taken back. 1 line left.
-
-
-    I am a poet.
-
-    I love this pond.
 
 
 ~~~~~~~~~~~~~~~~~~~~~~~~~~~~~~~~~<XXXXXXXX> ~  ~   ~    ~     ~      ~
 
 What you meant:
 
-    I am a poet.
-
-    I love this pond.
-    Send.
     ~
+    ~
+    The took my and my ﬁsh.
+    Fine mud.
+    ßeta is groß.
 
-The day's haul, 4 long words:
+The day's haul, 8 long words:
 
-    hardly, nothing, about, write
+    ﬁrst, light, first, light, ﬂood, ﬁnal, oﬃce, ﬂuﬀy
 
 The eel tells everyone that it taught you.
 

@@ -1,9 +1,18 @@
+seed: 2
+typed: "write\n"
+typed: "“Won’t the old sea-dog wave?” she asked.\n"
+typed: "'tis hardly mud—my so-so mud--darling,alas\n"
+typed: "6,600 years, 10,000 eels, 3.5 weirs\n"
+typed: "(e\u0301te\u0301, naïve CAFÉ; mag\u00adnif\u00adicent mu\u200bd\u0007pie 🐟)\n"
+typed: "\"Прощай, мой дом?!\"\n"
+typed: "send\n"
+printed:
 WHAT THE EEL MEANT
 
 At Budj Bim, Gunditjmara families have guided eels through stone channels
 for thousands of years. The eels believe the route was their own idea.
 
-To meet today's eels again, use their names and --seed 6
+To meet today's eels again, use their names and --seed 2
 
 To put a verse of your own through the trap, type write.
 To let an eel name itself, type next.
@@ -18,13 +27,16 @@ to see what gets through, undo to take back a line, or send to finish.
 
 What you meant:
 
-    Déjà île.
-    うなぎ.
+    Won’t the old wave she.
+    Tis mud my so-so mud alas.
+    6,600 eels 3.5.
+    Été CAFÉ mud pie.
+    Мой дом?
 
-The day's haul, 11 long words:
+The day's haul, 10 long words:
 
-    naïveté, fiancée, protégée, soufflé, crêpes, éclairs, purées, piñata,
-    smörgåsbord, ærøskøbing, うみへかえる
+    sea-dog, asked, hardly, darling, years, 10,000, weirs, naïve,
+    magnificent, прощай
 
 The eel tells everyone that it taught you.
 

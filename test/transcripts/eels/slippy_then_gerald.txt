@@ -1,3 +1,9 @@
+seed: 1
+typed: "Slippy\n"
+typed: "\n"
+typed: "  GERALD \n"
+typed: "quit\n"
+printed:
 WHAT THE EEL MEANT
 
 At Budj Bim, Gunditjmara families have guided eels through stone channels

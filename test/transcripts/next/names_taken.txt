@@ -1,3 +1,13 @@
+seed: 11
+typed: " ALGERNON\n"
+typed: "\n"
+typed: "cuthbert\n"
+typed: "\n"
+typed: "next\n"
+typed: "\n"
+typed: "next\n"
+typed: "quit\n"
+printed:
 WHAT THE EEL MEANT
 
 At Budj Bim, Gunditjmara families have guided eels through stone channels

@@ -1,3 +1,11 @@
+seed: 30
+typed: "write\n"
+typed: "Algernon\n"
+typed: "next\n"
+typed: "send\n"
+typed: "next\n"
+typed: "\n"
+printed:
 WHAT THE EEL MEANT
 
 At Budj Bim, Gunditjmara families have guided eels through stone channels

@@ -1,9 +1,15 @@
+seed: 1
+typed: "write\n"
+typed: "I mis\u001b[Ds you\u001b[3~, \u001b[1;5Dterribly\u001bOH.\n"
+typed: "\u001b[31mI want\u001b[0m my sil\u001b[Cly mud\u001bpie\n"
+typed: "send\n"
+printed:
 WHAT THE EEL MEANT
 
 At Budj Bim, Gunditjmara families have guided eels through stone channels
 for thousands of years. The eels believe the route was their own idea.
 
-To meet today's eels again, use their names and --seed 2
+To meet today's eels again, use their names and --seed 1
 
 To put a verse of your own through the trap, type write.
 To let an eel name itself, type next.
@@ -18,13 +24,12 @@ to see what gets through, undo to take back a line, or send to finish.
 
 What you meant:
 
-    The old won‘t wave so‑so.
-    I don´t care and wonʼt cry and can`t stay.
-    I go ever.
+    I miss you.
+    I want my mud pie.
 
-The day's haul, 4 long words:
+The day's haul, 2 long words:
 
-    sea‐dog, being, well‑fed, shouldnʼt
+    terribly, silly
 
 The eel tells everyone that it taught you.
 

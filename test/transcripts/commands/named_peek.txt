@@ -1,3 +1,11 @@
+seed: 5
+typed: "Peek\n"
+typed: "write\n"
+typed: "write\n"
+typed: "I shall never say it.\n"
+typed: "quit\n"
+typed: "send\n"
+printed:
 WHAT THE EEL MEANT
 
 At Budj Bim, Gunditjmara families have guided eels through stone channels

@@ -1,9 +1,20 @@
+seed: 3
+typed: "write\n"
+typed: "\n"
+typed: "* * *\n"
+typed: "Farewell, ungrateful minnows!\n"
+typed: "\n"
+typed: "---\n"
+typed: "\n"
+typed: "I go to the sea and I do not know the way and I do not want to go and I wish you had come with me, obviously.\n"
+typed: "\n"
+printed:
 WHAT THE EEL MEANT
 
 At Budj Bim, Gunditjmara families have guided eels through stone channels
 for thousands of years. The eels believe the route was their own idea.
 
-To meet today's eels again, use their names and --seed 4
+To meet today's eels again, use their names and --seed 3
 
 To put a verse of your own through the trap, type write.
 To let an eel name itself, type next.
@@ -14,19 +25,18 @@ The eel lends you its rock. Type your verse. On a line of its own, type peek
 to see what gets through, undo to take back a line, or send to finish.
 
 
-Taken back. 1 line left.
-
-
-    I miss you.
-
-
 ~~~~~~~~~~~~~~~~~~~~~~~~~~~~~~~~~<XXXXXXXX> ~  ~   ~    ~     ~      ~
 
 What you meant:
 
-    I miss you.
+    ~
 
-The trap is empty. You meant every word.
+    I go to the sea and I do not know the way and I do not want to go and I
+        wish you had come with me.
+
+The day's haul, 4 long words:
+
+    farewell, ungrateful, minnows, obviously
 
 The eel tells everyone that it taught you.
 

@@ -1,3 +1,9 @@
+seed: 41
+typed: "Next!\n"
+typed: "\n"
+typed: "next\n"
+typed: "\n"
+printed:
 WHAT THE EEL MEANT
 
 At Budj Bim, Gunditjmara families have guided eels through stone channels

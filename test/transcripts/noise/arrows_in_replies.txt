@@ -1,3 +1,12 @@
+seed: 7
+typed: "\u001b[A\n"
+typed: "\u001b[ASlip\u001b[Dpy\n"
+typed: "\n"
+typed: "write\n"
+typed: "I miss you\n"
+typed: "\u001b[Asend\n"
+typed: "quit\u001b[D\n"
+printed:
 WHAT THE EEL MEANT
 
 At Budj Bim, Gunditjmara families have guided eels through stone channels
@@ -9,25 +18,7 @@ To put a verse of your own through the trap, type write.
 To let an eel name itself, type next.
 
 An eel clears its throat. Name it, or type quit.
-
-The eel lends you its rock. Type your verse. On a line of its own, type peek
-to see what gets through, undo to take back a line, or send to finish.
-
-
-~~~~~~~~~~~~~~~~~~~~~~~~~~~~~~~~~<XXXXXXXX> ~  ~   ~    ~     ~      ~
-
-What you meant:
-
-    I miss my mud.
-    Miss me?
-
-The day's haul, 7 long words:
-
-    certainly, never, miserable, provincial, would, anyone, frankly
-
-The eel tells everyone that it taught you.
-
-The next eel clears its throat. Name it, or type quit.
+It will not perform unannounced. Name it, or type quit.
 
 A Gunditjmara family is resetting a stone in the weir, to hold the water at
 just the right depth. Slippy assumes that they have come about the poetry.
@@ -65,6 +56,22 @@ The day's haul, 26 long words:
     glory, though, never, ashamed
 
 Slippy swims on to the sea, a good deal lighter.
+
+The next eel clears its throat. Name it, or type quit.
+
+The eel lends you its rock. Type your verse. On a line of its own, type peek
+to see what gets through, undo to take back a line, or send to finish.
+
+
+~~~~~~~~~~~~~~~~~~~~~~~~~~~~~~~~~<XXXXXXXX> ~  ~   ~    ~     ~      ~
+
+What you meant:
+
+    I miss you.
+
+The trap is empty. You meant every word.
+
+The eel tells everyone that it taught you.
 
 The next eel clears its throat. Name it, or type quit.
 

@@ -1,3 +1,8 @@
+seed: 70
+typed: "Percival\n"
+typed: "\n"
+typed: "quit\n"
+printed:
 WHAT THE EEL MEANT
 
 At Budj Bim, Gunditjmara families have guided eels through stone channels

@@ -1,3 +1,8 @@
+seed: 7
+typed: "\u200f\n"
+typed: "\u202aSlippy\u202c \u200e\n"
+typed: "quit\u200f\n"
+printed:
 WHAT THE EEL MEANT
 
 At Budj Bim, Gunditjmara families have guided eels through stone channels
@@ -26,44 +31,5 @@ Slippy, Grand Vizier of the Damp Bit, bids you farewell:
     I want glory, though never to come home ashamed.
 
 Press Enter to send the verse down the channel.
-~~~~~~~~~~~~~~~~~~~~~~~~~~~~~~~~~<XXXXXXXX> ~  ~   ~    ~     ~      ~
-
-What Slippy meant:
-
-    I act big.
-    I am just some tube.
-    The rain sang me a song.
-    I sang back.
-    They cut into old lava with care.
-    I just took a long nap.
-    Wait for me.
-    I want to come home.
-
-The day's haul, 26 long words:
-
-    nobly, gestures, unparalleled, poise, hardly, little, making, noise,
-    ridiculous, never, certainly, never, being, strong, wonderful,
-    overseeing, things, there, portraits, depicting, suitably, framed,
-    glory, though, never, ashamed
-
-Slippy swims on to the sea, a good deal lighter.
-
-The next eel clears its throat. Name it, or type quit.
-
-The eel lends you its rock. Type your verse. On a line of its own, type peek
-to see what gets through, undo to take back a line, or send to finish.
-
-
-~~~~~~~~~~~~~~~~~~~~~~~~~~~~~~~~~<XXXXXXXX> ~  ~   ~    ~     ~      ~
-
-What you meant:
-
-    I miss you.
-
-The trap is empty. You meant every word.
-
-The eel tells everyone that it taught you.
-
-The next eel clears its throat. Name it, or type quit.
 
 The families check the weir for tomorrow. The eel takes this as a triumph.

@@ -1,3 +1,9 @@
+seed: 20
+typed: "Slippy\n"
+typed: "next\n"
+typed: "\n"
+typed: "next\n"
+printed:
 WHAT THE EEL MEANT
 
 At Budj Bim, Gunditjmara families have guided eels through stone channels

@@ -1,3 +1,7 @@
+seed: 12
+typed: "Nigel\n"
+typed: "\n"
+printed:
 WHAT THE EEL MEANT
 
 At Budj Bim, Gunditjmara families have guided eels through stone channels

@@ -1,9 +1,16 @@
+seed: 2
+typed: "write\n"
+typed: "The old sea\u2010dog won\u2018t wave, being so\u2011so\n"
+typed: "I don\u00b4t care, and won\u02bct cry, and can`t stay\n"
+typed: "\u2018Well\u2011fed’ \u2010 I shouldn\u02bct go\u2011\u2011ever\n"
+typed: "send\n"
+printed:
 WHAT THE EEL MEANT
 
 At Budj Bim, Gunditjmara families have guided eels through stone channels
 for thousands of years. The eels believe the route was their own idea.
 
-To meet today's eels again, use their names and --seed 5
+To meet today's eels again, use their names and --seed 2
 
 To put a verse of your own through the trap, type write.
 To let an eel name itself, type next.
@@ -18,12 +25,13 @@ to see what gets through, undo to take back a line, or send to finish.
 
 What you meant:
 
-    ᄇᆞᄅᆞ매.
-    ᄆᆞᄉᆞᆯ가ᇫ다.
+    The old won‘t wave so‑so.
+    I don´t care and wonʼt cry and can`t stay.
+    I go ever.
 
-The day's haul, 1 long word:
+The day's haul, 4 long words:
 
-    ᄇᆞᄅᆞ매ᄒᆞ다
+    sea‐dog, being, well‑fed, shouldnʼt
 
 The eel tells everyone that it taught you.
 
