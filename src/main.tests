@@ -1,14 +1,16 @@
-// These tests run the real main on a simulated machine, and read only what it prints.
+// Runs the real main on a simulated machine, and reads what it prints. The tests that do so are in
+// end_to_end/, which has a file for each subject.
 import fnv
 import json
-import unicode
 import server/scenarios { becomes_true, run_command, start_command }
 import ./eel { Eel }
+import ./narration
+import ./page
 import ./phrasebook { Couplet, Theme }
 
-fn with_program(scene: fn()) { scenarios.run(main, autostart: false, scene) }
+pub fn with_program(scene: fn()) { scenarios.run(main, autostart: false, scene) }
 
-fn session(seed: Int, input: [u8]) -> Text {
+pub fn session(seed: Int, input: [u8]) -> Text {
   run = run_command("--seed={seed}", input: input)
   expect run.exit_code == 0 and run.stderr == ""
   run.stdout
@@ -16,11 +18,11 @@ fn session(seed: Int, input: [u8]) -> Text {
 
 // A whole sitting. Its file has a line for the seed, a JSON string for each line that was typed,
 // and then all that was printed.
-data Transcript { seed: Int, typed: Text, printed: Text }
+pub data Transcript { seed: Int, typed: Text, printed: Text }
 
 const transcript_files = embed "../test/transcripts/"
 
-fn transcript(name: Str) -> Transcript {
+pub fn transcript(name: Str) -> Transcript {
   (_, bytes) = transcript_files.first_where(((path, _)) => path == "{name}.txt")
     else panic("there's no transcript named {name}")
   text = bytes.utf8() else panic("a transcript isn't UTF-8")
@@ -31,7 +33,7 @@ fn transcript(name: Str) -> Transcript {
   Transcript { seed, typed: lines.join(""), printed }
 }
 
-fn expect_transcript(name: Str) {
+pub fn expect_transcript(name: Str) {
   recorded = transcript(name)
   with_program(() => {
     expect session(recorded.seed, recorded.typed) == recorded.printed
@@ -39,143 +41,12 @@ fn expect_transcript(name: Str) {
 }
 
 // Each eel has three indented paragraphs: its large poem, its small poem and the haul.
-fn indented(output: Str) -> List<Text> {
+pub fn indented(output: Str) -> List<Text> {
   output.split_text("\n\n").filter(block => block.starts_with("    ")).map(block => copy block)
 }
 
-fn bare_words(text: Str) -> List<Text> {
+pub fn bare_words(text: Str) -> List<Text> {
   text.words().map(word => word.trim_chars(ascii_set(",;:.!?")).lower_ascii())
-}
-
-// An apostrophe isn't a letter, so "won't" is short.
-fn is_short(word: Str) -> Bool { word.replace("'", "").size <= 4 }
-
-expect is_short("won't") and not is_short("mustn't")
-
-test "the README's eel is printed exactly as it was proofread" with scenarios {
-  expect_transcript("eels/slippy")
-}
-
-test "an eel with no reworded line is as it always was" with scenarios {
-  expect_transcript("eels/percival")
-}
-
-test "the care in laying each rock is credited to the engineers" with scenarios {
-  expect_transcript("eels/nigel")
-}
-
-test "the families' planning goes over the eel's head, whichever eel came first" with scenarios {
-  expect_transcript("eels/gerald")
-  expect_transcript("eels/slippy_then_gerald")
-}
-
-test "the families turn the flow by moving a rock" with scenarios {
-  expect_transcript("eels/horace")
-}
-
-// What should be said about one eel, apart from where the lines break.
-fn expected_turn(name: Str, seed: Int) -> Text {
-  speaker = Eel.new(name, seed)
-  large = speaker.farewell.map(line => line.text())
-  small = large.map(line => {
-    sentence = line.words().map(word => word.trim_chars(ascii_set(",;:.!?"))).filter(is_short)
-    words = sentence.join(" ")
-    words[..1].upper_ascii() + words[1..] + if line.ends_with("?") { "?" } else { "." }
-  })
-
-  haul = bare_words(large.join(" ")).filter(word => not is_short(word))
-  """
-    {speaker.engineering} {name} {speaker.conceit}.
-    {name}, {speaker.title}, bids you farewell: {large.join(" ")}
-    Press Enter to send the verse down the channel.
-    ~~~~~~~~~~~~~~~~~~~~~~~~~~~~~~~~~<XXXXXXXX> ~  ~   ~    ~     ~      ~
-    What {name} meant: {small.join(" ")}
-    The day's haul, {haul.size} long words: {haul.join(", ")}
-    {name} swims on to the sea, a good deal lighter.
-    The next eel clears its throat. Name it, or type quit.
-    """
-}
-
-fn expected_session(names: [Text], seed: Int) -> Text {
-  """
-    WHAT THE EEL MEANT
-    At Budj Bim, Gunditjmara families have guided eels through stone channels for thousands of
-    years. The eels believe the route was their own idea.
-    To meet today's eels again, use their names and --seed {seed}
-    To put a verse of your own through the trap, type write.
-    To let an eel name itself, type next.
-    An eel clears its throat. Name it, or type quit.
-    {names.map(name => expected_turn(name, seed)).join(" ")}
-    The families check the weir for tomorrow. The eel takes this as a triumph.
-    """
-}
-
-// There are few of these, so that a name often comes back within a sitting.
-table Guest  | typed: Str               | shown: Str {
-  maud       | "Maud"                   | "Maud"
-  loud_maud  | "MAUD"                   | "MAUD"
-  sir_gerald | " Sir \t Gerald\u{a0}\r" | "Sir Gerald"
-  zoe        | "Zoe\u{308}"             | "Zoe\u{308}"
-  quitter    | "quit it"                | "quit it"
-  code       | "\u{1b}[2JMaud"          | "Maud"
-  escape     | "\u{1b}[?2J"             | "\u{fffd}[?2J"
-}
-
-type Guests = List<Guest> where it.size <= 4
-
-test "a sitting says just what it should, word for word" (guests: Guests, seed: Int)
-    with scenarios {
-  with_program(() => {
-    output = session(seed, guests.map(guest => "{guest.typed}\n\n").join(""))
-    expected = expected_session(guests.map(guest => copy guest.shown), seed)
-    expect output.words().list() == expected.words().list()
-  })
-}
-
-test "what's printed downstream is the printed verse, sorted by length" (seed: Int) with scenarios {
-  with_program(() => {
-    [large, small, haul] = indented(session(seed, "Gerald\n\n")) else panic("a part is missing")
-    expect large.lines().size == small.lines().size
-    for at, line in large.lines() {
-      expect bare_words(small.lines()[at]) == bare_words(line).filter(word => is_short(word))
-    }
-
-    expect bare_words(haul) == bare_words(large).filter(word => not is_short(word))
-  })
-}
-
-test "an eel is the same in any run, whichever eels came first" (seed: Int) with scenarios {
-  with_program(() => {
-    alone = session(seed, "Maud\n\n")
-    expect session(seed, "Maud\n\n") == alone
-    expect indented(session(seed, "Gerald\n\n  maud \r\n\r\n"))[3..] == indented(alone)
-
-    // So are its scene and its title. Only its name is shown as it was typed.
-    later = session(seed, "Gerald\n\nMaud\n\n  MAUD \r\n\r\n").replace("MAUD", "Maud")
-    turn = alone.cut_text("type quit.\n").1 else panic("no name is asked for")
-    expect later.ends_with(turn)
-  })
-}
-
-test "a seed that was chosen at random is shown, and brings the eel back" with scenarios {
-  with_program(() => {
-    first = run_command("", input: "Maud\n\n").stdout
-    seed = first.cut_text("--seed ").1?.lines().first()?.to_int() else panic("no seed is shown")
-    expect session(seed, "Maud\n\n") == first
-  })
-}
-
-test "without a seed, the day's eels vary" with scenarios {
-  with_program(() => {
-    expect Set.of(List.filled_by(5, _ => run_command("").stdout)).size > 1
-  })
-}
-
-test "the smallest and the largest seed are accepted" with scenarios {
-  with_program(() => {
-    seed = each(Int.min_value(), Int.max_value())
-    expect session(seed, "Maud\n\n").contains("--seed {seed}\n")
-  })
 }
 
 test "the small poem waits for Enter, and then the next eel clears its throat" with scenarios {
@@ -211,14 +82,6 @@ test "quit is understood in any capitals, and with spaces around it" with scenar
     quit = each("QUIT", " qUit\t\r")
     expect session(7, "{quit}\nMaud\n\n") == session(7, "")
     expect session(7, "Maud\n{quit}\nGerald\n\n") == session(7, "Maud\n")
-  })
-}
-
-test "the narration fits a terminal, though a name's letters are wide" (seed: Int) with scenarios {
-  with_program(() => {
-    name = each("Unagi うなぎ ウナギ 鰻", "うなぎ ".repeat(20), "\u{1f41f} ".repeat(40))
-    rows = session(seed, "{name}\n\n").lines().map(row => copy row)
-    expect rows.filter(row => unicode.display_width(row) > 76) == []
   })
 }
 
@@ -283,13 +146,6 @@ test "no input can stop the program or control the terminal" (input: List<u8>) w
   with_program(() => {
     output = session(7, concat([[0x1b, 0xff], input]))
     expect output.chars.all(char => char == '\n' or not char.is_unsafe_to_print())
-  })
-}
-
-test "a seed that isn't a whole number is refused" with scenarios {
-  with_program(() => {
-    run = run_command(each("--seed eel", "--seed 99999999999999999999"))
-    expect run.exit_code == 2 and run.stdout == "" and run.stderr.contains("--seed")
   })
 }
 

@@ -1,0 +1,31 @@
+// The option --seed, and the seed that's chosen without it.
+import server/scenarios { run_command }
+import ../main { session, with_program }
+
+test "a seed that was chosen at random is shown, and brings the eel back" with scenarios {
+  with_program(() => {
+    first = run_command("", input: "Maud\n\n").stdout
+    seed = first.cut_text("--seed ").1?.lines().first()?.to_int() else panic("no seed is shown")
+    expect session(seed, "Maud\n\n") == first
+  })
+}
+
+test "without a seed, the day's eels vary" with scenarios {
+  with_program(() => {
+    expect Set.of(List.filled_by(5, _ => run_command("").stdout)).size > 1
+  })
+}
+
+test "the smallest and the largest seed are accepted" with scenarios {
+  with_program(() => {
+    seed = each(Int.min_value(), Int.max_value())
+    expect session(seed, "Maud\n\n").contains("--seed {seed}\n")
+  })
+}
+
+test "a seed that isn't a whole number is refused" with scenarios {
+  with_program(() => {
+    run = run_command(each("--seed eel", "--seed 99999999999999999999"))
+    expect run.exit_code == 2 and run.stdout == "" and run.stderr.contains("--seed")
+  })
+}
