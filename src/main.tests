@@ -1,6 +1,5 @@
 // Runs the real main on a simulated machine, and reads what it prints. The tests that do so are in
 // end_to_end/, which has a file for each subject.
-import fnv
 import json
 import server/scenarios { becomes_true, run_command, start_command }
 import ./eel { Eel }
@@ -47,67 +46,6 @@ pub fn indented(output: Str) -> List<Text> {
 
 pub fn bare_words(text: Str) -> List<Text> {
   text.words().map(word => word.trim_chars(ascii_set(",;:.!?")).lower_ascii())
-}
-
-test "the small poem waits for Enter, and then the next eel clears its throat" with scenarios {
-  with_program(() => {
-    process = start_command("--seed 7")
-    expect becomes_true(1s, () => process.stdout().ends_with("Name it, or type quit.\n"))
-    process.type_text("Maud\n")
-    expect becomes_true(1s, () => process.stdout().ends_with("down the channel.\n"))
-    expect not becomes_true(1s, () => process.stdout().contains("What Maud meant"))
-    process.type_text("\n")
-    expect becomes_true(1s, () => process.stdout().contains("The next eel clears its throat."))
-    process.type_text("Quit\n")
-    expect process.wait_for_exit(1s) == 0
-  })
-}
-
-test "quitting or ending the input leaves the verse unsent" with scenarios {
-  with_program(() => {
-    expect indented(session(7, each("", "quit\nMaud\n\n"))).size == 0
-    expect indented(session(7, each("Maud", "Maud\nquit\n\n"))).size == 1
-  })
-}
-
-test "any line but quit sends the verse" with scenarios {
-  with_program(() => {
-    reply = each("Maud\n", " \n", "quite\n", "no")
-    expect session(7, "Slippy\n{reply}") == transcript("eels/slippy").printed
-  })
-}
-
-test "quit is understood in any capitals, and with spaces around it" with scenarios {
-  with_program(() => {
-    quit = each("QUIT", " qUit\t\r")
-    expect session(7, "{quit}\nMaud\n\n") == session(7, "")
-    expect session(7, "Maud\n{quit}\nGerald\n\n") == session(7, "Maud\n")
-  })
-}
-
-test "invalid UTF-8 in a name is shown as U+FFFD" with scenarios {
-  with_program(() => {
-    expect session(7, concat(["Ma", [0xff], "ud\n\n"])).contains("What Ma\u{fffd}ud meant:")
-  })
-}
-
-test "a blank name is asked for again" with scenarios {
-  with_program(() => {
-    output = session(7, "\n \t\nMaud\n\n")
-    expect output.count(narration.name_needed) == 2 and output.contains("What Maud meant:")
-  })
-}
-
-// The reader of standard input drops a byte-order mark, but only from the first line.
-test "a name with a byte-order mark brings the same eel the second time" with scenarios {
-  with_program(() => {
-    parts = indented(session(7, "\u{feff}Maud\n\n".repeat(2)))
-    expect parts[3..] == parts[..3]
-  })
-}
-
-test "a name that can't be seen is blank" with scenarios {
-  with_program(() => { expect session(7, "\u{200b}\n") == session(7, "\n") })
 }
 
 table Invisible    | text: Str {
@@ -167,10 +105,6 @@ test "a verse may have no word, one long word or none" with scenarios {
   expect_transcript("verses/brief")
 }
 
-test "an eel may be named Peek and sent by write, and quit leaves a verse unsent" with scenarios {
-  expect_transcript("commands/named_peek")
-}
-
 test "the haul is laid out by columns of the screen" with scenarios {
   expect_transcript("verses/alphabets")
 }
@@ -180,22 +114,6 @@ test "a farewell that's typed in gives the eel's own small poem and haul" (seed:
   with_program(() => {
     [large, small, haul] = indented(session(seed, "Maud\n\n")) else panic("a part is missing")
     expect indented(session(seed, "write\n{large}\nsend\n")) == [small, haul]
-  })
-}
-
-test "the new commands are matched as quit is" with scenarios {
-  with_program(() => {
-    expect session(7, " WRITE\r\nmud\npie\n\tun\u{ad}do\nPeek\u{a0}\nsEnd \u{200b}\u{200e}\nMaud\n")
-      == session(7, "write\nmud\npie\nundo\npeek\nsend\nMaud\n")
-    expect indented(session(7, "write\nquit.\nun do\npeek\u{7}\nsend\u{1b}\n"))
-      == ["    Quit.\n    Un do.\n    Peek.\n    Send."]
-  })
-}
-
-test "only write itself starts a verse" with scenarios {
-  with_program(() => {
-    name = each("Peek", "Undo", "Send", "Write!", "write on")
-    expect session(7, "{name}\n\n").contains("What {name} meant:")
   })
 }
 
@@ -305,22 +223,12 @@ test "verses are answered as the model says, and leave the next eel alone" (
 
 test "next brings an eel that names itself" with scenarios { expect_transcript("next/algernon") }
 
-test "next is matched as write is" with scenarios { expect_transcript("next/three_in_a_row") }
-
 test "an eel doesn't take a name that the reader has given" with scenarios {
   expect_transcript("next/names_taken")
 }
 
-test "at an eel's Enter prompt, next only sends its verse" with scenarios {
-  expect_transcript("next/unsent")
-}
-
 test "within a verse, next is just a line and a name isn't met" with scenarios {
   expect_transcript("next/after_verse")
-}
-
-test "only next itself lets an eel name itself" with scenarios {
-  expect_transcript("next/named_next")
 }
 
 // Tells a couplet by its first line as it's printed, whichever words are in its gaps.
@@ -390,40 +298,6 @@ test "each next takes the earliest name allowed, and that name would bring the s
     }
 
     expect session(seed, retyped) == output
-  })
-}
-
-// Each has something that a verse reads as other characters, or an Escape that starts no code.
-const odd_names: List<Text> = [
-  "O'Hara",
-  "O’Hara",
-  "O\u{2018}Hara",
-  "O\u{2bc}Hara",
-  "O\u{b4}Hara",
-  "O`Hara",
-  "\u{2bc}",
-  "Sea-dog",
-  "Sea\u{2010}dog",
-  "Sea\u{2011}dog",
-  "ﬁnn",
-  "Cliﬀ",
-  "ßeta",
-  "바라매",
-  "\u{1107}\u{119e}\u{1105}\u{119e}\u{b9e4}",
-  "Maud[D",
-  "Maud\u{1b}",
-  "Ma\u{1b}ud",
-  "Maud\u{1b}[1;",
-  "\u{1b}[?25hMaud",
-  "\u{1b}Oona",
-  "Ma\u{9b}Dud",
-  "Ma\u{206a}ud",
-]
-
-test "odd names bring the eels that they always have" with scenarios {
-  with_program(() => {
-    output = session(7, odd_names.map(name => "{name}\n\n").join(""))
-    expect fnv.hash_64(output) == 13980733159357458913
   })
 }
 
