@@ -1,7 +1,7 @@
 // How a name is read and shown, and which eel it brings.
 import fnv
 import server/scenarios
-import ../main { indented, session, with_program }
+import ../main { expect_transcript, indented, session, with_program }
 import ../narration
 
 test "a blank name is asked for again" with scenarios {
@@ -19,6 +19,14 @@ test "invalid UTF-8 in a name is shown as U+FFFD" with scenarios {
   with_program(() => {
     expect session(7, concat(["Ma", [0xff], "ud\n\n"])).contains("What Ma\u{fffd}ud meant:")
   })
+}
+
+test "a control character in a name is shown as U+FFFD" with scenarios {
+  expect_transcript("names/control_character")
+}
+
+test "a Turkish name in capitals brings the same eel, and is shown as typed" with scenarios {
+  expect_transcript("names/turkish")
 }
 
 // The reader of standard input drops a byte-order mark, but only from the first line.

@@ -6,6 +6,8 @@ import ../phrasebook { Couplet, Theme }
 
 test "next brings an eel that names itself" with scenarios { expect_transcript("next/algernon") }
 
+test "ten eels in a row name themselves" with scenarios { expect_transcript("next/ten_in_a_row") }
+
 test "an eel doesn't take a name that the reader has given" with scenarios {
   expect_transcript("next/names_taken")
 }

@@ -24,6 +24,10 @@ test "the haul is laid out by columns of the screen" with scenarios {
   expect_transcript("verses/alphabets")
 }
 
+test "the haul keeps its repeats, and a word that's wider than a row" with scenarios {
+  expect_transcript("verses/wide_word")
+}
+
 test "a farewell that's typed in gives the eel's own small poem and haul" (seed: Int)
     with scenarios {
   with_program(() => {

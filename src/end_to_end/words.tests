@@ -20,3 +20,11 @@ test "a ligature doesn't get a long word through, and a capital doesn't make one
 }
 
 test "an old Korean syllable is one letter" with scenarios { expect_transcript("words/old_korean") }
+
+test "only a line feed ends a line, and a question mark may be wide or Arabic" with scenarios {
+  expect_transcript("words/line_endings")
+}
+
+test "Korean fillers are dropped before a word is measured" with scenarios {
+  expect_transcript("words/korean_fillers")
+}
