@@ -2,7 +2,7 @@ import ./typing
 
 fn written(lines: Str) -> Draft {
   var draft = Draft.new()
-  for line in lines.lines() { draft.add(typing.read_line(line)) }
+  for line in lines.lines() { draft.add(typing.parse_line(line)) }
   draft
 }
 

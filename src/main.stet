@@ -1,6 +1,7 @@
 import cli
 import io
 import ./draft { Draft }
+import ./eel { Eel }
 import ./names
 import ./narration
 import ./noise
@@ -19,7 +20,8 @@ Options is cli.Cli { seed as "--seed N" }
 const random_seeds = 10_000
 
 type Command = next | write | peek | undo | send | quit
-type AfterVerse = next_eel | stop
+type Request = named_eel(Text) | self_named_eel | own_verse
+type AfterVerse = carry_on | stop
 
 fn say(lines: [Text]) {
   for line in lines { Console.print(line) }
@@ -37,12 +39,29 @@ fn read_reply(edit input: io.Reader) -> Text? {
   if as_command(reply) == :quit { none } else { reply }
 }
 
-fn read_name(edit input: io.Reader) -> Text? {
+// Reads the answer to "Name it, or type quit", and asks again while that's blank.
+fn read_request(edit input: io.Reader) -> Request? {
   loop {
-    name = try read_reply(edit input)
-    if not name.is_empty() { return name }
-    Console.print(narration.name_needed)
+    reply = try read_reply(edit input)
+    if reply.is_empty() {
+      Console.print(narration.name_needed)
+      continue
+    }
+
+    return match as_command(reply) {
+      some(:write) => :own_verse
+      some(:next) => :self_named_eel
+      else => :named_eel(reply)
+    }
   }
+}
+
+fn hear_eel(edit input: io.Reader, speaker: Eel) -> AfterVerse {
+  poems = page.typeset(speaker.farewell)
+  say(narration.performance(speaker, poems))
+  if read_reply(edit input) is none { return :stop }
+  say(narration.downstream(speaker, poems))
+  :carry_on
 }
 
 fn hear_reader(edit input: io.Reader) -> AfterVerse {
@@ -58,10 +77,10 @@ fn hear_reader(edit input: io.Reader) -> AfterVerse {
       }
       some(:send) => {
         say(narration.sent(verse))
-        return :next_eel
+        return :carry_on
       }
       some(:quit) => return :stop
-      some(:next | :write) | none => verse.add(typing.read_line(typed))
+      some(:next | :write) | none => verse.add(typing.parse_line(typed))
     }
   }
 
@@ -70,20 +89,16 @@ fn hear_reader(edit input: io.Reader) -> AfterVerse {
   :stop
 }
 
-fn hear_eels(seed: Int) {
+fn converse(seed: Int) {
   var input = io.stdin(), sitting = Sitting.new(seed)
-  while read_name(edit input) is some(name) {
-    command = as_command(name)
-    if command == :write {
-      if hear_reader(edit input) == :stop { return }
-      continue
+  while read_request(edit input) is some(request) {
+    after = match request {
+      :named_eel(name) => hear_eel(edit input, sitting.meet(name))
+      :self_named_eel => hear_eel(edit input, sitting.meet_next())
+      :own_verse => hear_reader(edit input)
     }
 
-    speaker = if command == :next { sitting.meet_next() } else { sitting.meet(name) }
-    poems = page.typeset(speaker.farewell)
-    say(narration.performance(speaker, poems))
-    if read_reply(edit input) is none { return }
-    say(narration.downstream(speaker, poems))
+    if after == :stop { return }
   }
 }
 
@@ -91,7 +106,7 @@ fn main() -> u8 {
   options = cli.read<Options>("eel") catch e { return cli.report(e) }
   seed = options.seed else Random.below(random_seeds)
   say(narration.welcome(seed))
-  hear_eels(seed) catch e { return io.report(1, "eel: {e}") }
+  converse(seed) catch e { return io.report(1, "eel: {e}") }
   say(narration.closing())
   0
 }

@@ -6,7 +6,7 @@ import ./eel { Eel }
 import ./page { Page, width }
 
 const channel = "~~~~~~~~~~~~~~~~~~~~~~~~~~~~~~~~~<XXXXXXXX> ~  ~   ~    ~     ~      ~"
-const next_eel = "The next eel clears its throat. Name it, or type quit."
+const name_prompt = "The next eel clears its throat. Name it, or type quit."
 
 fn wrapped(text: Str) -> List<Text> {
   wrapping.at_spaces(text, F64(width), word => F64(unicode.display_width(word)))
@@ -50,7 +50,7 @@ pub fn downstream(speaker: Eel, poems: Page) -> List<Text> {
     [poems.haul_heading],
     poems.haul,
     wrapped("{speaker.name} swims on to the sea, a good deal lighter."),
-    [next_eel],
+    [name_prompt],
   ])
 }
 
@@ -78,7 +78,7 @@ fn haul_report(haul: [Text]) -> List<Text> {
 
 pub fn sent(verse: Draft) -> List<Text> {
   if verse.kept.is_empty() {
-    return passage([["The eel applauds your brevity."], [next_eel]])
+    return passage([["The eel applauds your brevity."], [name_prompt]])
   }
 
   passage([
@@ -87,7 +87,7 @@ pub fn sent(verse: Draft) -> List<Text> {
     page.small_poem(verse),
     haul_report(verse.haul()),
     ["The eel tells everyone that it taught you."],
-    [next_eel],
+    [name_prompt],
   ])
 }
 

@@ -33,19 +33,19 @@ test "a word that's wider than a row is left whole" {
 
 test "a small line's full stop has to fit too" {
   start = "Mud" + " mud".repeat(16)
-  expect small_rows(typing.read_line("{start} pie")) == ["    {start} pie."]
-  expect small_rows(typing.read_line("{start} pies")) == ["    {start}", "        pies."]
+  expect small_rows(typing.parse_line("{start} pie")) == ["    {start} pie."]
+  expect small_rows(typing.parse_line("{start} pies")) == ["    {start}", "        pies."]
 }
 
 test "a small line wraps by columns, and its later rows have less room" {
-  expect small_rows(typing.read_line("うみ ".repeat(28)))
+  expect small_rows(typing.parse_line("うみ ".repeat(28)))
     == ["   " + " うみ".repeat(14), "       " + " うみ".repeat(13), "        うみ."]
 }
 
 test "stanzas are one blank line apart, with none before the first or after the last" {
   var verse = Draft.new()
   for line in ["", "* * *", "mud", "pie?", "", "---", "Farewell", "", ""] {
-    verse.add(typing.read_line(line))
+    verse.add(typing.parse_line(line))
   }
 
   expect small_poem(verse) == ["    Mud.", "    Pie?", "", "    ~"]
@@ -53,7 +53,7 @@ test "stanzas are one blank line apart, with none before the first or after the 
 
 // The small line and the haul that a typed line gives.
 fn outcome(typed: Str) -> Text {
-  line = typing.read_line(typed)
+  line = typing.parse_line(typed)
   (small_rows(line) + haul_rows(trap.hold_back(line))).join("\n")
 }
 

@@ -128,9 +128,9 @@ test "every line loses a word to the trap, and fits a terminal" {
 
 test "every line is the same to the trap when a reader types it" {
   for line in lines_about(each(Theme.all)) {
-    expect trap.let_through(typing.read_line(line.text())).text()
+    expect trap.let_through(typing.parse_line(line.text())).text()
       == trap.let_through(line.bare()).text()
-    expect trap.hold_back(typing.read_line(line.text())).join(" ").lower_ascii()
+    expect trap.hold_back(typing.parse_line(line.text())).join(" ").lower_ascii()
       == trap.hold_back(line.bare()).join(" ").lower_ascii()
   }
 }

@@ -11,7 +11,7 @@ fn joins(before: Char, mark: Char, after: Char) -> Bool {
   mark is ',' | '.' and unicode.is_digit(before) and unicode.is_digit(after)
 }
 
-pub fn read_line(typed: Str) -> BareLine {
+pub fn parse_line(typed: Str) -> BareLine {
   chars = typed.chars.filter(is_visible)
   var words = List<Text>(), is_question = false
   var last_letter: Char? = none  // This is none between words.

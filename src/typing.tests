@@ -1,4 +1,4 @@
-fn words_of(typed: Str) -> List<Text> { read_line(typed).words }
+fn words_of(typed: Str) -> List<Text> { parse_line(typed).words }
 
 test "a single apostrophe or hyphen stays inside a word, but not at its edge" {
   expect words_of("“Won’t the sea-dog's 4-by-4 go?”")
@@ -33,8 +33,8 @@ test "anything else parts words" {
 }
 
 test "a line is a question if a question mark comes anywhere after its last word" {
-  expect read_line(each("Me?", "“Me?!”", "Moi ? 🐟", "うみ？", "بحر؟")).is_question
-  expect not read_line(each("Me? No.", "?Me", "Me?2")).is_question
+  expect parse_line(each("Me?", "“Me?!”", "Moi ? 🐟", "うみ？", "بحر؟")).is_question
+  expect not parse_line(each("Me? No.", "?Me", "Me?2")).is_question
 }
 
 test "no character that could control a terminal gets into a word" {
@@ -81,10 +81,10 @@ test "every line of up to six characters is read as the model reads it" {
   kinds = Key.all.size
   for number in 0..kinds.pow(6) {
     keys = List.filled_by(6, at => Key.all[number / kinds.pow(at) % kinds])
-    expect read_line(keys.map(key => key.text).join("")) == model(keys)
+    expect parse_line(keys.map(key => key.text).join("")) == model(keys)
   }
 }
 
 test "a line of any length is read as the model reads it" (keys: List<Key>) {
-  expect read_line(keys.map(key => key.text).join("")) == model(keys)
+  expect parse_line(keys.map(key => key.text).join("")) == model(keys)
 }
