@@ -93,10 +93,12 @@ pub spec fn is_made_of(lines: [Line], couplets: [Couplet]) -> Bool {
   }
 }
 
-fn compose_farewell(edit dealer: Dealer) -> (List<Line>, List<Couplet>) {
-  claim is_four_couplets(result.0)
-  claim claims_channel_and_parts(result.0)
-  claim is_made_of(result.0, result.1)
+data Composition { farewell: List<Line>, couplets: List<Couplet> }
+
+fn compose_farewell(edit dealer: Dealer) -> Composition {
+  claim is_four_couplets(result.farewell)
+  claim claims_channel_and_parts(result.farewell)
+  claim is_made_of(result.farewell, result.couplets)
 
   outline = dealer.pick(outlines)
   var chosen = List<Couplet>()
@@ -129,7 +131,7 @@ fn compose_farewell(edit dealer: Dealer) -> (List<Line>, List<Couplet>) {
     lines.push(second)
   }
 
-  (lines, chosen)
+  Composition { farewell: lines, couplets: chosen }
 }
 
 // With no ports, this can't depend on the clock, on chance or on the eels that came before.
@@ -143,7 +145,7 @@ pub fn Eel.new(name: Str, seed: Int) -> Eel uses nothing {
   title = "{dealer.pick(ranks)} of {dealer.pick(realms)}"
   engineering = dealer.pick(engineering_works)
   conceit = dealer.pick(conceits)
-  (farewell, couplets) = compose_farewell(edit dealer)
+  Composition { farewell, couplets } = compose_farewell(edit dealer)
   Eel { name, title, engineering, conceit, farewell, couplets }
 }
 
