@@ -1,6 +1,5 @@
 // The verse that a reader is writing.
-import ./trap
-import ./verse { BareLine }
+import ./trap { BareLine }
 
 // Lines with no word aren't kept. A run of them is a gap, which is noted on the line after it.
 pub data KeptLine { line: BareLine, follows_gap: Bool }

@@ -6,8 +6,8 @@ import unicode
 import ./alphabet
 import ./draft { Draft }
 import ./reading { is_word, letters, pieces_in, words_in }
-import ./trap
-import ./verse { BareLine, Line }
+import ./trap { BareLine }
+import ./verse { Line }
 
 pub const width = 76
 const indent = "    "

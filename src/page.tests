@@ -1,8 +1,9 @@
 import unicode/wrapping
 import ./typing
+import ./verse { eel_line }
 
 test "a page shows both poems and the haul" {
-  expect typeset([Line.parse("Never! I won't go."), Line.parse("Mustn't you wave?")]) == Page {
+  expect typeset([eel_line("Never! I won't go."), eel_line("Mustn't you wave?")]) == Page {
     large: ["    Never! I won't go.", "    Mustn't you wave?"],
     small: ["    I won't go.", "    You wave?"],
     haul_heading: "The day's haul, 2 long words:",

@@ -1,7 +1,7 @@
 // These tests try every line that the phrasebook can make.
 import ./trap
 import ./typing
-import ./verse { Line, Spelling, Word }
+import ./verse { Line, Spelling, Word, eel_line }
 
 // No test can judge grammar, or how the families are shown, so both poems are written out in files
 // where a reader can. Read a line aloud, with each of its choices, before you change it there.
@@ -178,9 +178,9 @@ fn scans(line: Line) -> Bool {
   true
 }
 
-expect scans(Line.parse("I never shall miss my deplorable mud"))
-expect not scans(Line.parse("My deplorable mud I shall miss never"))
-expect not scans(Line.parse("I never shall miss my mud"))
+expect scans(eel_line("I never shall miss my deplorable mud"))
+expect not scans(eel_line("My deplorable mud I shall miss never"))
+expect not scans(eel_line("I never shall miss my mud"))
 
 test "every line scans" {
   lines = lines_about(each(Theme.all))

@@ -1,10 +1,12 @@
 // The woven trap, which holds back long words and lets the little ones through.
 import ./alphabet { capitalized, letter_count }
 import ./reading { is_word, words_in }
-import ./verse { BareLine }
 
 // The most letters that fit through the weave: "miss" does, and "never" doesn't.
 const mesh = 4
+
+// An eel's line or a reader's, without its punctuation. It's all that the trap needs.
+pub data BareLine { words: List<Text>, is_question: Bool }
 
 // A line of the small poem. The large line's punctuation doesn't come with it.
 pub data SmallLine { words: List<Text>, is_question: Bool }

@@ -1,13 +1,12 @@
 import unicode
-import ./verse { Line }
+import ./verse { eel_line }
 
-fn downstream(written: Str) -> Text { sift([Line.parse(written).bare()]).poem[0].text() }
+fn downstream(written: Str) -> Text { sift([eel_line(written).bare()]).poem[0].text() }
 
 test "the spec's example" {
   written = "I certainly never miss my miserable provincial mud"
   expect downstream(written) == "I miss my mud."
-  expect sift([Line.parse(written).bare()]).haul
-    == ["certainly", "never", "miserable", "provincial"]
+  expect sift([eel_line(written).bare()]).haul == ["certainly", "never", "miserable", "provincial"]
 }
 
 test "punctuation doesn't make a word long, and doesn't go downstream" {
@@ -32,7 +31,7 @@ test "other marks around a question mark neither hide it nor stand in for it" {
 }
 
 test "a word that's caught twice is in the haul twice" {
-  expect sift([Line.parse("Never go").bare(), Line.parse("never, never stay").bare()]).haul
+  expect sift([eel_line("Never go").bare(), eel_line("never, never stay").bare()]).haul
     == ["Never", "never", "never"]
 }
 

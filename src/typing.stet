@@ -1,7 +1,7 @@
 // Finds the words in a line that a reader typed or pasted. Nothing is refused.
 import unicode
 import ./alphabet { counts_as_letter, is_accent, is_apostrophe, is_hyphen, is_visible }
-import ./verse { BareLine }
+import ./trap { BareLine }
 
 fn is_question_mark(char: Char) -> Bool { char is '?' | '\u{ff1f}' | '\u{61f}' }  // wide, Arabic
 

@@ -1,7 +1,8 @@
-// A line of the large poem. Each word is kept apart from its punctuation, so that the trap
+// A line of an eel's large poem. Each word is kept apart from its punctuation, so that the trap
 // measures only the word.
 import ./alphabet { capitalized }
 import ./reading { is_word, words_in }
+import ./trap { BareLine }
 
 // An eel's word is the letters A to Z, which may have apostrophes among them.
 pub type Spelling = Text where is_spelling(it)
@@ -10,9 +11,6 @@ pub type Punctuation = Text where it.bytes.all(byte => is_mark(byte))
 pub data Word { spelling: Spelling, punctuation: Punctuation }
 pub data Line { words: List<Word> }
 pub data NotAWord { written: Text }
-
-// A line without its punctuation, in any alphabet. It's all that the trap needs.
-pub data BareLine { words: List<Text>, is_question: Bool }
 
 fn is_spelling(text: Str) -> Bool {
   text.size > 0
@@ -31,15 +29,6 @@ pub fn parse_spelling(written: Str) -> Spelling {
 pub fn cut_punctuation(written: Str) -> (Str, Punctuation) {
   at = written.bytes.find_where(byte => is_mark(byte)) else written.size
   (written[..at], Punctuation.of(written[at..]) else fail NotAWord { written })
-}
-
-pub fn Word.parse(written: Str) -> Word {
-  (spelling, punctuation) = cut_punctuation(written)
-  Word { spelling: parse_spelling(spelling), punctuation }
-}
-
-pub fn Line.parse(written: Str) -> Line {
-  Line { words: written.words().map(word => Word.parse(word)) }
 }
 
 pub fn Line.is_question(self) -> Bool { @words.last() is some(word) and word.punctuation.has('?') }
@@ -66,29 +55,4 @@ pub fn Line.text(self) -> Text {
   pieces = @words.map(word => word.text())
   proof reading.spaces_keep_words(pieces, @words.map(word => word.spelling.bytes.lower_ascii()))
   capitalized(pieces.join(" "))
-}
-
-expect Word.parse("nobody's;") == Word { spelling: "nobody's", punctuation: ";" }
-expect Line.parse("behold!  I go, friends.").text() == "Behold! I go, friends."
-expect Line.parse("Will you wave?").is_question()
-expect not Line.parse("Wave? Never!").is_question()
-
-test "a dash, a quotation mark or anything else that an eel doesn't write is refused" {
-  written = each(
-    "sea-dog",
-    "I - alas",
-    "mud\u{2014}alas",
-    `"mud"`,
-    "'mud'",
-    `mud,"`,
-    "\u{201c}mud\u{201d}",
-    "won\u{2019}t",
-    "(mud)",
-    "mud,alas",
-    "mud !",
-    "caf\u{e9}",
-    "7",
-  )
-
-  expect Line.parse(written) fails NotAWord { .. }
 }
