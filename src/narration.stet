@@ -3,13 +3,15 @@ import unicode
 import unicode/wrapping
 import ./draft { Draft }
 import ./eel { Eel }
-import ./page { Page, width }
+import ./layout
+import ./page { Page }
 
 const channel = "~~~~~~~~~~~~~~~~~~~~~~~~~~~~~~~~~<XXXXXXXX> ~  ~   ~    ~     ~      ~"
 const name_prompt = "The next eel clears its throat. Name it, or type quit."
 
-fn wrapped(text: Str) -> List<Text> {
-  wrapping.at_spaces(text, F64(width), word => F64(unicode.display_width(word)))
+// Poems and hauls go by layout.wrapped instead, since the library claims nothing about its words.
+fn prose(text: Str) -> List<Text> {
+  wrapping.at_spaces(text, F64(layout.width), word => F64(unicode.display_width(word)))
 }
 
 // Puts a blank line before each paragraph.
@@ -21,7 +23,7 @@ pub fn welcome(seed: Int) -> List<Text> {
   setting = "At Budj Bim, Gunditjmara families have guided eels through stone channels for "
     + "thousands of years. The eels believe the route was their own idea."
   ["WHAT THE EEL MEANT"] + passage([
-    wrapped(setting),
+    prose(setting),
     ["To meet today's eels again, use their names and --seed {seed}"],
     [
       "To put a verse of your own through the trap, type write.",
@@ -35,8 +37,8 @@ pub const name_needed = "It will not perform unannounced. Name it, or type quit.
 
 pub fn performance(speaker: Eel, poems: Page) -> List<Text> {
   passage([
-    wrapped("{speaker.engineering} {speaker.name} {speaker.conceit}."),
-    wrapped("{speaker.name}, {speaker.title}, bids you farewell:"),
+    prose("{speaker.engineering} {speaker.name} {speaker.conceit}."),
+    prose("{speaker.name}, {speaker.title}, bids you farewell:"),
     poems.large,
     ["Press Enter to send the verse down the channel."],
   ])
@@ -45,11 +47,11 @@ pub fn performance(speaker: Eel, poems: Page) -> List<Text> {
 // The Enter that sent the verse has already left a blank line above this.
 pub fn downstream(speaker: Eel, poems: Page) -> List<Text> {
   [channel] + passage([
-    wrapped("What {speaker.name} meant:"),
+    prose("What {speaker.name} meant:"),
     poems.small,
     [poems.haul_heading],
     poems.haul,
-    wrapped("{speaker.name} swims on to the sea, a good deal lighter."),
+    prose("{speaker.name} swims on to the sea, a good deal lighter."),
     [name_prompt],
   ])
 }
@@ -60,7 +62,7 @@ fn aside(paragraph: [Text]) -> List<Text> { [""] + paragraph + [""] }
 pub fn invitation() -> List<Text> {
   instructions = "The eel lends you its rock. Type your verse. On a line of its own, type peek to "
     + "see what gets through, undo to take back a line, or send to finish."
-  aside(wrapped(instructions))
+  aside(prose(instructions))
 }
 
 pub fn nothing_written() -> List<Text> { aside(["Nothing is written yet."]) }

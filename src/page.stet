@@ -5,12 +5,11 @@ part proofs/page
 import unicode
 import ./alphabet
 import ./draft { Draft }
-import ./reading { is_word, letters, pieces_in, words_in }
+import ./layout { indented }
+import ./reading { has_no_capitals, is_word, letters, pieces_in, words_in }
 import ./trap { BareLine }
 import ./verse { Line }
 
-pub const width = 76
-const indent = "    "
 const hanging_indent = "        "
 
 pub data Page { large: List<Text>, small: List<Text>, haul_heading: Text, haul: List<Text> }
@@ -18,51 +17,9 @@ pub data Page { large: List<Text>, small: List<Text>, haul_heading: Text, haul: 
 spec fn short_words_in(row: [u8]) -> [[u8]] { words_in(row).filter(word => letters(word) <= 4) }
 spec fn long_words_in(row: [u8]) -> [[u8]] { words_in(row).filter(word => letters(word) >= 5) }
 
-spec fn has_no_capitals(row: [u8]) -> Bool {
-  every byte in row { byte is not 'A'..='Z' }
-}
-
 spec fn as_listed(words: [Text], at: Int) -> [u8] {
   word = words.get(at) else return []
   if at == words.size - 1 { unicode.lowered(word) } else { unicode.lowered(word) + [','] }
-}
-
-fn indented(text: Str) -> Text {
-  claim words_in(result) == words_in(text) by { reading.gap_parts_words([], indent, text) }
-
-  indent + text
-}
-
-// Sets the items a space apart, in as few rows as they fit. One that's too wide has its own row.
-fn filled(items: [Text], later_indent: Str) -> List<Text> {
-  require later_indent.size > 0 and later_indent.bytes.all(byte => byte == ' ')
-  claim result.flat_map(row => pieces_in(row)) == items.flat_map(item => pieces_in(item))
-  claim result.flat_map(row => words_in(row)) == items.flat_map(item => words_in(item))
-  claim if items.all(item => has_no_capitals(item)) { result.all(row => has_no_capitals(row)) }
-
-  var rows = List<Text>(), columns = 0
-  for at, item in items {
-    invariant rows.flat_map(row => pieces_in(row)) == items[..at].flat_map(each => pieces_in(each))
-    invariant rows.flat_map(row => words_in(row)) == items[..at].flat_map(each => words_in(each))
-    invariant if items.all(each => has_no_capitals(each)) { rows.all(row => has_no_capitals(row)) }
-
-    item_columns = unicode.display_width(item)
-    if rows.size > 0 and columns + 1 + item_columns <= width {
-      spec row = rows[rows.size - 1]
-      proof reading.gap_parts_words(row, " ", item)
-      proof reading.spaces_part_pieces(row, " ", item)
-      rows[rows.size - 1] += " " + item
-      columns += 1 + item_columns
-    } else {
-      margin = if rows.is_empty() { indent } else { later_indent }
-      proof reading.gap_parts_words([], margin, item)
-      proof reading.spaces_part_pieces([], margin, item)
-      rows.push(margin + item)
-      columns = margin.size + item_columns
-    }
-  }
-
-  rows
 }
 
 pub fn haul_heading(words: [Text]) -> Text {
@@ -98,7 +55,7 @@ pub fn haul_rows(words: [Text]) -> List<Text> {
   }
 
   proof listed_in_order(items, words)
-  filled(items, indent)
+  layout.wrapped(items, layout.indent)
 }
 
 // An eel's lines always fit, but a reader's may be any length.
@@ -108,7 +65,7 @@ fn small_rows(line: BareLine) -> List<Text> {
   sentence = trap.let_through(line).text()
   items = sentence.split(' ').map(item => copy item)
   proof reading.parts_read_as_themselves(items)
-  filled(items, hanging_indent)
+  layout.wrapped(items, hanging_indent)
 }
 
 pub fn small_poem(draft: Draft) -> List<Text> {

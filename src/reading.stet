@@ -1,5 +1,10 @@
 // How a reader takes a text apart into words. Only claims use this, and it shares nothing with the
 // code that parses and prints a verse.
+//
+// There are two ways, and neither can do the other's job. words_in sees past capitals and
+// punctuation, so it can match an eel's small line or haul with its large line, but it knows only
+// A to Z. pieces_in suits a reader's verse in any alphabet, but can only say that two texts differ
+// in nothing but their spacing.
 
 pub spec fn is_in_word(byte: u8) -> Bool { byte is 'a'..='z' | 'A'..='Z' | '\'' }
 
@@ -20,6 +25,13 @@ pub spec fn is_word(text: [u8]) -> Bool {
 
 pub spec fn is_gap(text: [u8]) -> Bool {
   every byte in text { not is_in_word(byte) }
+}
+
+// What lies between the spaces of a text, byte for byte.
+pub spec fn pieces_in(text: [u8]) -> [[u8]] { text.parts(' ').filter(part => part.size > 0) }
+
+pub spec fn has_no_capitals(row: [u8]) -> Bool {
+  every byte in row { byte is not 'A'..='Z' }
 }
 
 pub proof fn word_reads_as_itself(word: [u8]) {
@@ -88,9 +100,6 @@ pub proof fn capitals_are_ignored(text: [u8], other: [u8]) {
 pub proof fn lower_case_keeps_letters(word: [u8]) {
   claim letters(word.lower_ascii()) == letters(word)
 }
-
-// What lies between the spaces of a text, byte for byte. Unlike words_in, it suits any alphabet.
-pub spec fn pieces_in(text: [u8]) -> [[u8]] { text.parts(' ').filter(part => part.size > 0) }
 
 pub proof fn spaces_part_pieces(before: [u8], spaces: [u8], after: [u8]) {
   require spaces.size > 0, every byte in spaces { byte == ' ' }
