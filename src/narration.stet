@@ -3,6 +3,7 @@ import unicode
 import unicode/wrapping
 import ./draft { Draft }
 import ./eel { Eel }
+import ./haul
 import ./layout
 import ./page { Page }
 
@@ -73,9 +74,9 @@ pub fn taken_back(lines_left: Int) -> List<Text> {
   aside(["Taken back. {lines_left.with_noun("line")} left."])
 }
 
-fn haul_report(haul: [Text]) -> List<Text> {
-  if haul.is_empty() { return ["The trap is empty. You meant every word."] }
-  [page.haul_heading(haul), ""] + page.haul_rows(haul)
+fn haul_report(caught: [Text]) -> List<Text> {
+  if caught.is_empty() { return ["The trap is empty. You meant every word."] }
+  [haul.heading(caught), ""] + haul.rows(caught)
 }
 
 pub fn sent(verse: Draft) -> List<Text> {

@@ -2,9 +2,9 @@
 // that text alone, as a reader would take it apart.
 part proofs/page
 
-import unicode
 import ./alphabet
 import ./draft { Draft }
+import ./haul
 import ./layout { indented }
 import ./reading { has_no_capitals, is_word, letters, pieces_in, words_in }
 import ./trap { BareLine }
@@ -16,47 +16,6 @@ pub data Page { large: List<Text>, small: List<Text>, haul_heading: Text, haul: 
 
 spec fn short_words_in(row: [u8]) -> [[u8]] { words_in(row).filter(word => letters(word) <= 4) }
 spec fn long_words_in(row: [u8]) -> [[u8]] { words_in(row).filter(word => letters(word) >= 5) }
-
-spec fn as_listed(words: [Text], at: Int) -> [u8] {
-  word = words.get(at) else return []
-  if at == words.size - 1 { unicode.lowered(word) } else { unicode.lowered(word) + [','] }
-}
-
-pub fn haul_heading(words: [Text]) -> Text {
-  "The day's haul, {words.size.with_noun("long word")}:"
-}
-
-// Lists the words in lower case, with commas between them.
-pub fn haul_rows(words: [Text]) -> List<Text> {
-  claim result.flat_map(row => pieces_in(row))
-    == range_list(0, words.size).flat_map(at => pieces_in(as_listed(words, at)))
-  claim if words.all(word => is_word(word)) {
-    result.flat_map(row => words_in(row)) == words.map(word => word.bytes.lower_ascii())
-      and every row in result { has_no_capitals(row) }
-  }
-
-  items = List.filled_by(words.size, at => {
-    unicode.lower(words[at]) + if at + 1 < words.size { "," } else { "" }
-  })
-
-  prove if words.all(word => is_word(word)) {
-    items.flat_map(item => words_in(item)) == words.map(word => word.bytes.lower_ascii())
-      and items.all(item => has_no_capitals(item))
-  } by {
-    prove every at, word in words {
-      items[at].bytes
-        == word.bytes.lower_ascii() + if at + 1 < words.size { ",".bytes } else { "".bytes }
-    }
-
-    prove every at, word in words { words_in(items[at]) == [word.bytes.lower_ascii()] } by {
-      reading.word_reads_as_itself(word.bytes.lower_ascii())
-      reading.gap_adds_no_word(word.bytes.lower_ascii(), ",")
-    }
-  }
-
-  proof listed_in_order(items, words)
-  layout.wrapped(items, layout.indent)
-}
 
 // An eel's lines always fit, but a reader's may be any length.
 fn small_rows(line: BareLine) -> List<Text> {
@@ -115,7 +74,7 @@ pub fn typeset(farewell: [Line]) -> Page {
   Page {
     large,
     small: sifted.poem.map(line => indented(line.text())),
-    haul_heading: haul_heading(sifted.haul),
-    haul: haul_rows(sifted.haul),
+    haul_heading: haul.heading(sifted.haul),
+    haul: haul.rows(sifted.haul),
   }
 }

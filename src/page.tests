@@ -1,4 +1,3 @@
-import unicode/wrapping
 import ./typing
 import ./verse { eel_line }
 
@@ -9,27 +8,6 @@ test "a page shows both poems and the haul" {
     haul_heading: "The day's haul, 2 long words:",
     haul: ["    never, mustn't"],
   }
-}
-
-const letters_of_each_width: List<Text> = ["e", "é", "e\u{301}", "鰻"]
-
-type WordSize = Int where 1 <= it <= 20
-
-test "the haul wraps as the narration does" (sizes: List<WordSize>) {
-  letter = each(letters_of_each_width)
-  words = sizes.map(size => letter.repeat(size))
-  rows = wrapping.at_spaces(words.join(", "), 72.0, word => F64(unicode.display_width(word)))
-  expect haul_rows(words) == rows.filter(row => not row.is_empty()).map(row => "    {row}")
-}
-
-test "the haul is in lower case in any alphabet" {
-  expect haul_rows(["ÆRØSKØBING", "ΠΟΤΑΜΌΣ", "E\u{301}CLAIR"])
-    == ["    ærøskøbing, ποταμός, e\u{301}clair"]
-}
-
-test "a word that's wider than a row is left whole" {
-  wide = "e".repeat(80)
-  expect haul_rows([wide, "never", wide]) == ["    {wide},", "    never,", "    {wide}"]
 }
 
 test "a small line's full stop has to fit too" {
@@ -55,7 +33,7 @@ test "stanzas are one blank line apart, with none before the first or after the 
 // The small line and the haul that a typed line gives.
 fn outcome(typed: Str) -> Text {
   line = typing.parse_line(typed)
-  (small_rows(line) + haul_rows(trap.hold_back(line))).join("\n")
+  (small_rows(line) + haul.rows(trap.hold_back(line))).join("\n")
 }
 
 test "every kind of apostrophe or hyphen does just what the plain one does, and stays as typed" {

@@ -1,8 +1,8 @@
 // A reader's own verse: writing it, revising it and sending it downstream.
 import server/scenarios { becomes_true, start_command }
+import ../haul
 import ../main { expect_transcript, indented, session, with_program }
 import ../narration
-import ../page
 
 test "a reader's verse goes through the trap, and then an eel can be named" with scenarios {
   expect_transcript("verses/verse_then_slippy")
@@ -99,17 +99,17 @@ fn expected_writing(steps: [Step]) -> Text {
 
   if lines.all(line => line.small == "") { return said + "\nThe eel applauds your brevity.\n" }
 
-  // How a haul's rows wrap is tested in page.tests.
+  // How a haul's rows wrap is tested in haul.tests.
   caught = lines.filter(line => line.caught != "").map(line => copy line.caught)
-  haul = match caught.size {
+  report = match caught.size {
     0 => "The trap is empty. You meant every word."
     1 => "The day's haul, 1 long word:\n\n    {caught[0]}"
-    else => "The day's haul, {caught.size} long words:\n\n" + page.haul_rows(caught).join("\n")
+    else => "The day's haul, {caught.size} long words:\n\n" + haul.rows(caught).join("\n")
   }
 
   said
     + "\n~~~~~~~~~~~~~~~~~~~~~~~~~~~~~~~~~<XXXXXXXX> ~  ~   ~    ~     ~      ~\n\n"
-    + "What you meant:\n\n{expected_small_poem(lines)}\n\n{haul}\n\n"
+    + "What you meant:\n\n{expected_small_poem(lines)}\n\n{report}\n\n"
     + "The eel tells everyone that it taught you.\n"
 }
 

@@ -26,21 +26,11 @@ proof fn haul_is_gathered(lines: [BareLine], rows: [Text]) {
 
   decreases lines.size
 
-  spec haul = lines.flat_map(line => trap.long_words(line))
-  claim rows.flat_map(row => long_words_in(row)) == haul.map(word => word.bytes.lower_ascii())
-  claim haul.all(word => is_word(word))
+  spec caught = lines.flat_map(line => trap.long_words(line))
+  claim rows.flat_map(row => long_words_in(row)) == caught.map(word => word.bytes.lower_ascii())
+  claim caught.all(word => is_word(word))
 
   if lines.size > 0 {
     haul_is_gathered(lines[..lines.size - 1], rows[..rows.size - 1])
   }
-}
-
-proof fn listed_in_order(items: [Text], words: [Text]) {
-  require every at, item in items { item.bytes == as_listed(words, at) }
-  decreases items.size
-
-  claim items.flat_map(item => pieces_in(item))
-    == range_list(0, items.size).flat_map(at => pieces_in(as_listed(words, at)))
-
-  if items.size > 0 { listed_in_order(items[..items.size - 1], words) }
 }
