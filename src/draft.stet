@@ -1,37 +1,38 @@
 // The verse that a reader is writing.
 import ./trap { BareLine }
 
-// Lines with no word aren't kept. A run of them is a gap, which is noted on the line after it.
-pub data KeptLine { line: BareLine, follows_gap: Bool }
-
-pub type Draft { pub readonly kept: List<KeptLine>, ends_in_gap: Bool }
-  claim every entry in @kept { entry.line.words.size > 0 }
+// Lines with no word aren't kept, and a run of them is a gap. The gaps are noted apart from the
+// lines, so that the trap can take those just as it takes an eel's.
+pub type Draft {
+  pub readonly lines: List<BareLine>,
+  follows_gap: List<Bool>,  // for each line, and then for the one to come
+}
+  claim every line in @lines { line.words.size > 0 }
+  claim @follows_gap.size == @lines.size + 1
 
 pub fn Draft.new() -> Draft {
-  claim result.kept.is_empty()
+  claim result.lines.is_empty()
 
-  Draft { kept: [], ends_in_gap: false }
+  Draft { lines: [], follows_gap: [false] }
 }
 
 pub fn Draft.add(edit self, take line: BareLine) {
-  claim @kept.map(entry => entry.line)
-    == (old @kept).map(entry => entry.line)
-      + if (old line).words.is_empty() { [] } else { [old line] }
+  claim @lines == old @lines + if (old line).words.is_empty() { [] } else { [old line] }
 
-  is_gap = line.words.is_empty()
-  if not is_gap { @kept.push(KeptLine { line, follows_gap: @ends_in_gap }) }
-  @ends_in_gap = is_gap
+  if line.words.is_empty() {
+    @follows_gap[@lines.size] = true
+  } else {
+    @lines.push(line)
+    @follows_gap.push(false)
+  }
 }
 
 // Takes back the last line and any gap after it. A gap before it stays.
 pub fn Draft.undo(edit self) {
-  claim @kept == (old @kept)[..max((old @kept).size - 1, 0)]
+  claim @lines == (old @lines)[..max((old @lines).size - 1, 0)]
 
-  if @kept.pop() is some(last) { @ends_in_gap = last.follows_gap }
+  if @lines.pop() is not none { _ = @follows_gap.pop() }
 }
 
-pub fn Draft.haul(self) -> List<Text> {
-  claim result == @kept.flat_map(entry => trap.long_words(entry.line))
-
-  @kept.flat_map(entry => trap.hold_back(entry.line))
-}
+// Whether a gap parts this line from an earlier one.
+pub fn Draft.starts_new_stanza(self, at: Size) -> Bool { at > 0 and @follows_gap[at] }

@@ -7,8 +7,7 @@ fn written(lines: Str) -> Draft {
 }
 
 test "a run of lines with no word is one gap" {
-  expect written("mud\n\n* * *\n?\npie\nsea").kept.map(entry => entry.follows_gap)
-    == [false, true, false]
+  expect written("mud\n\n* * *\n?\npie\nsea").follows_gap == [false, true, false, false]
 }
 
 test "undo leaves a draft as it was before its last line with a word" {

@@ -1,9 +1,12 @@
-// The words that the trap caught, as they're printed under the small poem.
+// The words that the trap caught from an eel or a reader, as they're printed under the small poem.
 part proofs/haul
 
 import unicode
 import ./layout
 import ./reading { has_no_capitals, is_word, pieces_in, words_in }
+import ./trap { BareLine }
+
+pub data Haul { heading: Text, rows: List<Text> }
 
 // How the word at this place should be printed: in lower case, with a comma unless it's the last.
 // A spec function needs an answer for every place, so one outside the list gives nothing.
@@ -12,9 +15,7 @@ spec fn as_listed(words: [Text], at: Int) -> [u8] {
   if at == words.size - 1 { unicode.lowered(word) } else { unicode.lowered(word) + [','] }
 }
 
-pub fn heading(words: [Text]) -> Text { "The day's haul, {words.size.with_noun("long word")}:" }
-
-pub fn rows(words: [Text]) -> List<Text> {
+pub fn listed(words: [Text]) -> List<Text> {
   // In any alphabet, the rows have just these words, in order and each as it should be listed.
   claim result.flat_map(row => pieces_in(row))
     == range_list(0, words.size).flat_map(at => pieces_in(as_listed(words, at)))
@@ -32,4 +33,9 @@ pub fn rows(words: [Text]) -> List<Text> {
   proof listed_in_order(items, words)
   proof listing_reads_back(items, words)
   layout.wrapped(items, layout.indent)
+}
+
+pub fn Haul.new(lines: [BareLine]) -> Haul {
+  words = trap.hold_back(lines)
+  Haul { heading: "The day's haul, {words.size.with_noun("long word")}:", rows: listed(words) }
 }

@@ -69,11 +69,11 @@ fn hear_reader(edit input: io.Reader) -> AfterVerse {
   var verse = Draft.new()
   while read_typed(edit input) is some(typed) {
     match as_command(names.tidied(typed)) {
-      some(:peek | :undo) if verse.kept.is_empty() => say(narration.nothing_written())
+      some(:peek | :undo) if verse.lines.is_empty() => say(narration.nothing_written())
       some(:peek) => say(narration.peek(verse))
       some(:undo) => {
         verse.undo()
-        say(narration.taken_back(verse.kept.size))
+        say(narration.taken_back(verse.lines.size))
       }
       some(:send) => {
         say(narration.sent(verse))

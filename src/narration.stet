@@ -3,7 +3,7 @@ import unicode
 import unicode/wrapping
 import ./draft { Draft }
 import ./eel { Eel }
-import ./haul
+import ./haul { Haul }
 import ./layout
 import ./page { Page }
 
@@ -50,8 +50,7 @@ pub fn downstream(speaker: Eel, poems: Page) -> List<Text> {
   [channel] + passage([
     prose("What {speaker.name} meant:"),
     poems.small,
-    [poems.haul_heading],
-    poems.haul,
+    haul_report(poems.haul),
     prose("{speaker.name} swims on to the sea, a good deal lighter."),
     [name_prompt],
   ])
@@ -74,13 +73,13 @@ pub fn taken_back(lines_left: Int) -> List<Text> {
   aside(["Taken back. {lines_left.with_noun("line")} left."])
 }
 
-fn haul_report(caught: [Text]) -> List<Text> {
-  if caught.is_empty() { return ["The trap is empty. You meant every word."] }
-  [haul.heading(caught), ""] + haul.rows(caught)
+fn haul_report(haul: Haul) -> List<Text> {
+  if haul.rows.is_empty() { return ["The trap is empty. You meant every word."] }
+  [haul.heading, ""] + haul.rows
 }
 
 pub fn sent(verse: Draft) -> List<Text> {
-  if verse.kept.is_empty() {
+  if verse.lines.is_empty() {
     return passage([["The eel applauds your brevity."], [name_prompt]])
   }
 
@@ -88,7 +87,7 @@ pub fn sent(verse: Draft) -> List<Text> {
     [channel],
     ["What you meant:"],
     page.small_poem(verse),
-    haul_report(verse.haul()),
+    haul_report(Haul.new(verse.lines)),
     ["The eel tells everyone that it taught you."],
     [name_prompt],
   ])

@@ -4,7 +4,7 @@ part proofs/page
 
 import ./alphabet
 import ./draft { Draft }
-import ./haul
+import ./haul { Haul }
 import ./layout { indented }
 import ./reading { has_no_capitals, is_word, letters, pieces_in, words_in }
 import ./trap { BareLine }
@@ -12,7 +12,7 @@ import ./verse { Line }
 
 const hanging_indent = "        "
 
-pub data Page { large: List<Text>, small: List<Text>, haul_heading: Text, haul: List<Text> }
+pub data Page { large: List<Text>, small: List<Text>, haul: Haul }
 
 spec fn short_words_in(row: [u8]) -> [[u8]] { words_in(row).filter(word => letters(word) <= 4) }
 spec fn long_words_in(row: [u8]) -> [[u8]] { words_in(row).filter(word => letters(word) >= 5) }
@@ -29,9 +29,9 @@ fn small_rows(line: BareLine) -> List<Text> {
 
 pub fn small_poem(draft: Draft) -> List<Text> {
   var rows = List<Text>()
-  for at, entry in draft.kept {
-    if at > 0 and entry.follows_gap { rows.push("") }
-    rows.append(small_rows(entry.line))
+  for at, line in draft.lines {
+    if draft.starts_new_stanza(at) { rows.push("") }
+    rows.append(small_rows(line))
   }
 
   rows
@@ -50,15 +50,15 @@ pub fn typeset(farewell: [Line]) -> Page {
 
   // The haul is exactly the long words, in order and in lower case, and its heading counts them.
   spec long_words = result.large.flat_map(row => long_words_in(row))
-  claim result.haul.flat_map(row => words_in(row)) == long_words
-  claim every row in result.haul { has_no_capitals(row) }
-  claim result.haul_heading
+  claim result.haul.rows.flat_map(row => words_in(row)) == long_words
+  claim every row in result.haul.rows { has_no_capitals(row) }
+  claim result.haul.heading
     == "The day's haul, "
       + decimal_with_commas(long_words.size)
       + if long_words.size == 1 { " long word:" } else { " long words:" }
 
   bare = farewell.map(line => line.bare())
-  sifted = trap.sift(bare)
+  small = bare.map(line => trap.let_through(line))
   large = farewell.map(line => indented(line.text()))
 
   prove every at, line in bare {
@@ -68,13 +68,8 @@ pub fn typeset(farewell: [Line]) -> Page {
     case_leaves_sorting_alone(line.words)
   }
 
-  prove every line in sifted.poem { line.words.all(word => is_word(word)) }
+  prove every line in small { line.words.all(word => is_word(word)) }
   proof haul_is_gathered(bare, large)
 
-  Page {
-    large,
-    small: sifted.poem.map(line => indented(line.text())),
-    haul_heading: haul.heading(sifted.haul),
-    haul: haul.rows(sifted.haul),
-  }
+  Page { large, small: small.map(line => indented(line.text())), haul: Haul.new(bare) }
 }

@@ -5,8 +5,7 @@ test "a page shows both poems and the haul" {
   expect typeset([eel_line("Never! I won't go."), eel_line("Mustn't you wave?")]) == Page {
     large: ["    Never! I won't go.", "    Mustn't you wave?"],
     small: ["    I won't go.", "    You wave?"],
-    haul_heading: "The day's haul, 2 long words:",
-    haul: ["    never, mustn't"],
+    haul: Haul { heading: "The day's haul, 2 long words:", rows: ["    never, mustn't"] },
   }
 }
 
@@ -33,7 +32,7 @@ test "stanzas are one blank line apart, with none before the first or after the 
 // The small line and the haul that a typed line gives.
 fn outcome(typed: Str) -> Text {
   line = typing.parse_line(typed)
-  (small_rows(line) + haul.rows(trap.hold_back(line))).join("\n")
+  (small_rows(line) + Haul.new([line]).rows).join("\n")
 }
 
 test "every kind of apostrophe or hyphen does just what the plain one does, and stays as typed" {

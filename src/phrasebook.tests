@@ -70,6 +70,8 @@ fn lines_about(theme: Theme) -> List<Line> {
   patterns(theme.couplets()).flat_map(boast => every_line(boast))
 }
 
+fn small_line(line: Line) -> Text { trap.let_through(line.bare()).text() }
+
 fn spelled_out(boast: Pattern) -> Text {
   boast.slots.map(slot => options(slot).join("/") + slot.punctuation).join(" ")
 }
@@ -88,7 +90,7 @@ test "every line comes out of the trap as the sentence that was meant" {
   meant = patterns(meanings(theme))
   expect boasts.size == meant.size
   for at, boast in boasts {
-    downstream = trap.sift(every_line(boast).map(line => line.bare())).poem.map(line => line.text())
+    downstream = every_line(boast).map(small_line)
     expect Set.of(downstream) == Set.of(every_line(meant[at]).map(line => line.text()))
   }
 }
@@ -114,24 +116,22 @@ expect has_wrong_article("I am a eel.") and has_wrong_article("An duck")
 
 test "in both poems, a and an suit the word that follows" {
   lines = lines_about(each(Theme.all))
-  texts = lines.map(line => line.text())
-    + trap.sift(lines.map(line => line.bare())).poem.map(line => line.text())
+  texts = lines.map(line => line.text()) + lines.map(small_line)
   expect texts.filter(text => has_wrong_article(text)) == []
 }
 
 test "every line loses a word to the trap, and fits a terminal" {
   for line in lines_about(each(Theme.all)) {
-    expect trap.sift([line.bare()]).haul.size > 0
+    expect trap.hold_back([line.bare()]).size > 0
     expect line.text().size <= 72
   }
 }
 
 test "every line is the same to the trap when a reader types it" {
   for line in lines_about(each(Theme.all)) {
-    expect trap.let_through(typing.parse_line(line.text())).text()
-      == trap.let_through(line.bare()).text()
-    expect trap.hold_back(typing.parse_line(line.text())).join(" ").lower_ascii()
-      == trap.hold_back(line.bare()).join(" ").lower_ascii()
+    expect trap.let_through(typing.parse_line(line.text())).text() == small_line(line)
+    expect trap.hold_back([typing.parse_line(line.text())]).join(" ").lower_ascii()
+      == trap.hold_back([line.bare()]).join(" ").lower_ascii()
   }
 }
 

@@ -1,4 +1,6 @@
-// The woven trap, which holds back long words and lets the little ones through.
+// The woven trap, which holds back long words and lets the little ones through. Every verse, an
+// eel's or a reader's, gets its small lines from let_through and its haul from hold_back. They're
+// separate calls because a peek needs no haul.
 import ./alphabet { capitalized, letter_count }
 import ./reading { is_word, words_in }
 
@@ -10,8 +12,6 @@ pub data BareLine { words: List<Text>, is_question: Bool }
 
 // A line of the small poem. The large line's punctuation doesn't come with it.
 pub data SmallLine { words: List<Text>, is_question: Bool }
-
-pub data Sifted { poem: List<SmallLine>, haul: List<Text> }
 
 pub spec fn short_words(line: BareLine) -> [Text] {
   line.words.filter(word => letter_count(word) <= 4)
@@ -28,34 +28,22 @@ fn slips_through(word: Str) -> Bool {
 }
 
 pub fn let_through(line: BareLine) -> SmallLine {
+  // A small line is exactly the short words of its large line, in order.
   claim result.words == short_words(line)
 
   words = line.words.filter(word => slips_through(word))
   SmallLine { words, is_question: line.is_question }
 }
 
-pub fn hold_back(line: BareLine) -> List<Text> {
-  claim result == long_words(line)
-
-  line.words.filter(word => not slips_through(word))
-}
-
-pub fn sift(lines: [BareLine]) -> Sifted {
-  // Each small line is exactly the short words of its large line, in order.
-  claim result.poem.size == lines.size
-  claim every at in 0..lines.size { result.poem[at].words == short_words(lines[at]) }
-
+pub fn hold_back(lines: [BareLine]) -> List<Text> {
   // The haul is exactly the long words, in order.
-  claim result.haul == lines.flat_map(line => long_words(line))
+  claim result == lines.flat_map(line => long_words(line))
 
   // The trap neither loses a word nor makes one up.
-  claim result.poem.sum(line => line.words.size) + result.haul.size
+  claim lines.sum(line => short_words(line).size) + result.size
     == lines.sum(line => line.words.size)
 
-  Sifted {
-    poem: lines.map(line => let_through(line)),
-    haul: lines.flat_map(line => hold_back(line)),
-  }
+  lines.flat_map(line => line.words.filter(word => not slips_through(word)))
 }
 
 pub fn SmallLine.text(self) -> Text {

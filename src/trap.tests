@@ -1,12 +1,12 @@
 import unicode
 import ./verse { eel_line }
 
-fn downstream(written: Str) -> Text { sift([eel_line(written).bare()]).poem[0].text() }
+fn downstream(written: Str) -> Text { let_through(eel_line(written).bare()).text() }
 
 test "the spec's example" {
   written = "I certainly never miss my miserable provincial mud"
   expect downstream(written) == "I miss my mud."
-  expect sift([eel_line(written).bare()]).haul == ["certainly", "never", "miserable", "provincial"]
+  expect hold_back([eel_line(written).bare()]) == ["certainly", "never", "miserable", "provincial"]
 }
 
 test "punctuation doesn't make a word long, and doesn't go downstream" {
@@ -31,13 +31,13 @@ test "other marks around a question mark neither hide it nor stand in for it" {
 }
 
 test "a word that's caught twice is in the haul twice" {
-  expect sift([eel_line("Never go").bare(), eel_line("never, never stay").bare()]).haul
+  expect hold_back([eel_line("Never go").bare(), eel_line("never, never stay").bare()])
     == ["Never", "never", "never"]
 }
 
 test "words in any alphabet are measured by their letters, and not their bytes" {
-  sifted = sift([BareLine { words: ["прощай", "моё", "море", "10,000"], is_question: false }])
-  expect sifted.poem[0].text() == "Моё море." and sifted.haul == ["прощай", "10,000"]
+  line = BareLine { words: ["прощай", "моё", "море", "10,000"], is_question: false }
+  expect let_through(line).text() == "Моё море." and hold_back([line]) == ["прощай", "10,000"]
 }
 
 test "a line gets no capital if that would make its first word long" {
@@ -72,10 +72,10 @@ test "no long word is printed in a small line, and no short one in the haul" {
     char = Char.of(u32(code)) else continue
     if unicode.category(char).label is not "Lu" | "Ll" | "Lt" { continue }
     word = "{before}{char}{after}"
-    sifted = sift([BareLine { words: [word, "go"], is_question: false }])
-    printed = sifted.poem[0].text()
+    line = BareLine { words: [word, "go"], is_question: false }
+    printed = let_through(line).text()
     expect printed.words().filter(each_word => letters_seen(each_word) >= 5) == []
-    expect sifted.haul.filter(caught => letters_seen(unicode.lower(caught)) <= 4) == []
+    expect hold_back([line]).filter(caught => letters_seen(unicode.lower(caught)) <= 4) == []
 
     // A word that swims on goes without its capital only where it has to.
     if letters_seen(word) <= 4 {

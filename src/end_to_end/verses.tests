@@ -104,7 +104,7 @@ fn expected_writing(steps: [Step]) -> Text {
   report = match caught.size {
     0 => "The trap is empty. You meant every word."
     1 => "The day's haul, 1 long word:\n\n    {caught[0]}"
-    else => "The day's haul, {caught.size} long words:\n\n" + haul.rows(caught).join("\n")
+    else => "The day's haul, {caught.size} long words:\n\n" + haul.listed(caught).join("\n")
   }
 
   said
