@@ -60,7 +60,7 @@ fn hear_eel(edit input: io.Reader, speaker: Eel) -> AfterVerse {
   poems = page.typeset(speaker.farewell)
   say(narration.performance(speaker, poems))
   if read_reply(edit input) is none { return :stop }
-  say(narration.downstream(speaker, poems))
+  say(narration.eel_downstream(speaker, poems))
   :carry_on
 }
 
@@ -76,7 +76,7 @@ fn hear_reader(edit input: io.Reader) -> AfterVerse {
         say(narration.taken_back(verse.lines.size))
       }
       some(:send) => {
-        say(narration.sent(verse))
+        say(narration.reader_downstream(verse))
         return :carry_on
       }
       some(:quit) => return :stop
@@ -85,7 +85,7 @@ fn hear_reader(edit input: io.Reader) -> AfterVerse {
   }
 
   // A terminal can be read again after Ctrl-D, so the caller has to be told to stop.
-  say(narration.sent(verse))
+  say(narration.reader_downstream(verse))
   :stop
 }
 

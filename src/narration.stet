@@ -45,15 +45,27 @@ pub fn performance(speaker: Eel, poems: Page) -> List<Text> {
   ])
 }
 
+// Only a reader can leave the trap empty, since every line of an eel's has a long word.
+fn haul_report(haul: Haul) -> List<Text> {
+  if haul.rows.is_empty() { return ["The trap is empty. You meant every word."] }
+  [haul.heading, ""] + haul.rows
+}
+
+// What's said when any verse has gone down the channel.
+fn downstream(
+  take heading: List<Text>,
+  take small_poem: List<Text>,
+  haul: Haul,
+  take ending: List<Text>,
+) -> List<Text> {
+  [channel] + passage([heading, small_poem, haul_report(haul), ending, [name_prompt]])
+}
+
 // The Enter that sent the verse has already left a blank line above this.
-pub fn downstream(speaker: Eel, poems: Page) -> List<Text> {
-  [channel] + passage([
-    prose("What {speaker.name} meant:"),
-    poems.small,
-    haul_report(poems.haul),
-    prose("{speaker.name} swims on to the sea, a good deal lighter."),
-    [name_prompt],
-  ])
+pub fn eel_downstream(speaker: Eel, poems: Page) -> List<Text> {
+  heading = prose("What {speaker.name} meant:")
+  ending = prose("{speaker.name} swims on to the sea, a good deal lighter.")
+  downstream(heading, poems.small, poems.haul, ending)
 }
 
 // Sets a paragraph apart from the lines that the reader types above and below it.
@@ -73,24 +85,15 @@ pub fn taken_back(lines_left: Int) -> List<Text> {
   aside(["Taken back. {lines_left.with_noun("line")} left."])
 }
 
-fn haul_report(haul: Haul) -> List<Text> {
-  if haul.rows.is_empty() { return ["The trap is empty. You meant every word."] }
-  [haul.heading, ""] + haul.rows
-}
-
-pub fn sent(verse: Draft) -> List<Text> {
+// Typing send leaves no blank line, so this starts with its own.
+pub fn reader_downstream(verse: Draft) -> List<Text> {
   if verse.lines.is_empty() {
     return passage([["The eel applauds your brevity."], [name_prompt]])
   }
 
-  passage([
-    [channel],
-    ["What you meant:"],
-    page.small_poem(verse),
-    haul_report(Haul.new(verse.lines)),
-    ["The eel tells everyone that it taught you."],
-    [name_prompt],
-  ])
+  small_poem = page.small_poem(verse)
+  ending = "The eel tells everyone that it taught you."
+  [""] + downstream(["What you meant:"], small_poem, Haul.new(verse.lines), [ending])
 }
 
 pub fn closing() -> List<Text> {
