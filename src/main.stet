@@ -2,10 +2,10 @@ import cli
 import io
 import ./draft { Draft }
 import ./eel { Eel }
+import ./eel_page
 import ./names
 import ./narration
 import ./noise
-import ./page
 import ./sitting { Sitting }
 import ./typing
 
@@ -57,7 +57,7 @@ fn read_request(edit input: io.Reader) -> Request? {
 }
 
 fn hear_eel(edit input: io.Reader, speaker: Eel) -> AfterVerse {
-  poems = page.typeset(speaker.farewell)
+  poems = eel_page.typeset(speaker.farewell)
   say(narration.performance(speaker, poems))
   if read_reply(edit input) is none { return :stop }
   say(narration.eel_downstream(speaker, poems))

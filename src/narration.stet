@@ -3,9 +3,10 @@ import unicode
 import unicode/wrapping
 import ./draft { Draft }
 import ./eel { Eel }
+import ./eel_page { Page }
 import ./haul { Haul }
 import ./layout
-import ./page { Page }
+import ./reader_page
 
 const channel = "~~~~~~~~~~~~~~~~~~~~~~~~~~~~~~~~~<XXXXXXXX> ~  ~   ~    ~     ~      ~"
 const name_prompt = "The next eel clears its throat. Name it, or type quit."
@@ -79,7 +80,7 @@ pub fn invitation() -> List<Text> {
 
 pub fn nothing_written() -> List<Text> { aside(["Nothing is written yet."]) }
 
-pub fn peek(verse: Draft) -> List<Text> { aside(page.small_poem(verse)) }
+pub fn peek(verse: Draft) -> List<Text> { aside(reader_page.small_poem(verse)) }
 
 pub fn taken_back(lines_left: Int) -> List<Text> {
   aside(["Taken back. {lines_left.with_noun("line")} left."])
@@ -91,7 +92,7 @@ pub fn reader_downstream(verse: Draft) -> List<Text> {
     return passage([["The eel applauds your brevity."], [name_prompt]])
   }
 
-  small_poem = page.small_poem(verse)
+  small_poem = reader_page.small_poem(verse)
   ending = "The eel tells everyone that it taught you."
   [""] + downstream(["What you meant:"], small_poem, Haul.new(verse.lines), [ending])
 }

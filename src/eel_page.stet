@@ -1,41 +1,21 @@
-// Both poems and the haul, as the rows of text that the reader sees. The claims here are about
-// that text alone, as a reader would take it apart.
-part proofs/page
+// An eel's two poems and its haul, as the rows of text that the reader sees. The claims here are
+// about that text alone, as a reader would take it apart.
+//
+// An eel's poems have no stanzas, and phrasebook.tests shows that every line fits a terminal. So
+// they aren't wrapped as a reader's small poem is, which lets the claims match them row for row.
+part proofs/eel_page
 
 import ./alphabet
-import ./draft { Draft }
 import ./haul { Haul }
 import ./layout { indented }
-import ./reading { has_no_capitals, is_word, letters, pieces_in, words_in }
+import ./reading { has_no_capitals, is_word, letters, words_in }
 import ./trap { BareLine }
 import ./verse { Line }
-
-const hanging_indent = "        "
 
 pub data Page { large: List<Text>, small: List<Text>, haul: Haul }
 
 spec fn short_words_in(row: [u8]) -> [[u8]] { words_in(row).filter(word => letters(word) <= 4) }
 spec fn long_words_in(row: [u8]) -> [[u8]] { words_in(row).filter(word => letters(word) >= 5) }
-
-// An eel's lines always fit, but a reader's may be any length.
-fn small_rows(line: BareLine) -> List<Text> {
-  claim result.flat_map(row => pieces_in(row)) == pieces_in(trap.let_through(line).text())
-
-  sentence = trap.let_through(line).text()
-  items = sentence.split(' ').map(item => copy item)
-  proof reading.parts_read_as_themselves(items)
-  layout.wrapped(items, hanging_indent)
-}
-
-pub fn small_poem(draft: Draft) -> List<Text> {
-  var rows = List<Text>()
-  for at, line in draft.lines {
-    if draft.starts_new_stanza(at) { rows.push("") }
-    rows.append(small_rows(line))
-  }
-
-  rows
-}
 
 pub fn typeset(farewell: [Line]) -> Page {
   // The large poem has the farewell's words, line for line.

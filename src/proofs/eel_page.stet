@@ -1,4 +1,4 @@
-part of page
+part of eel_page
 
 // Sorting words by length and then lowering their case is the same as the other way round.
 proof fn case_leaves_sorting_alone(words: [Text]) {
