@@ -1,6 +1,6 @@
-// Letters, accents and capitals, in any alphabet.
+// The kinds of character in a word, and how many letters it has, in any alphabet.
 import unicode
-import ./reading { is_word, letters, words_in }
+import ./reading { is_word, letters }
 
 pub fn is_visible(char: Char) -> Bool { not unicode.is_default_ignorable(char) }
 
@@ -63,24 +63,4 @@ pub fn letter_count(word: Str) -> Int {
 
   // A letter counts the same whether it was typed whole or in parts.
   composed_letter_count(unicode.nfc(word))
-}
-
-pub fn capitalized(text: Str) -> Text {
-  claim if text.is_empty() or text[0] < 128 { words_in(result) == words_in(text) } by {
-    // Only the case of one byte changes, and words are read without their capitals.
-    reading.capitals_are_ignored(result, text)
-  }
-
-  if text.size > 0 and text[0] < 128 { return text[..1].upper_ascii() + text[1..] }
-  initial = text.chars.first() else return ""
-  capital(initial) + text[initial.utf8_size()..]
-}
-
-fn capital(letter: Char) -> Text {
-  title = unicode.title_char(letter)
-  if not unicode.is_lower(title) { return "{title}" }
-
-  // A ligature such as ﬁ has no capital of its own, and has to be spelled out.
-  spelled = unicode.fold_full("{letter}").char_list()
-  "{unicode.title_char(spelled[0])}" + spelled[1..].map(char => "{char}").join("")
 }

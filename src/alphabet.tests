@@ -23,24 +23,6 @@ test "every character counts the same, whole or taken apart" {
   }
 }
 
-test "only the first letter becomes a capital, if it has one" {
-  (typed, expected) = each(
-    ("", ""),
-    ("iPod, I", "IPod, I"),
-    ("été", "Été"),
-    ("e\u{301}te\u{301}", "E\u{301}te\u{301}"),
-    ("мой", "Мой"),
-    ("ǆep", "ǅep"),
-    ("ﬁn", "Fin"),
-    ("ǰa", "J\u{30c}a"),
-    ("3rd", "3rd"),
-    ("うなぎ", "うなぎ"),
-    ("ზღვა", "ზღვა"),
-  )
-
-  expect capitalized(typed) == expected
-}
-
 // The kinds of character that Unicode's rules for a Korean syllable tell apart (UAX #29, GB6 to
 // GB8). A Korean one has a modern sample, and an old one from each block if there are any.
 table Part     | samples: List<Text> {

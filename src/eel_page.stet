@@ -9,6 +9,7 @@ import ./alphabet
 import ./haul { Haul }
 import ./layout { indented }
 import ./reading { has_no_capitals, is_word, letters, words_in }
+import ./sentence { small_line }
 import ./trap { BareLine }
 import ./verse { Line }
 
@@ -38,7 +39,6 @@ pub fn typeset(farewell: [Line]) -> Page {
       + if long_words.size == 1 { " long word:" } else { " long words:" }
 
   bare = farewell.map(line => line.bare())
-  small = bare.map(line => trap.let_through(line))
   large = farewell.map(line => indented(line.text()))
 
   prove every at, line in bare {
@@ -48,8 +48,8 @@ pub fn typeset(farewell: [Line]) -> Page {
     case_leaves_sorting_alone(line.words)
   }
 
-  prove every line in small { line.words.all(word => is_word(word)) }
+  prove every line in bare { trap.short_words(line).all(word => is_word(word)) }
   proof haul_is_gathered(bare, large)
 
-  Page { large, small: small.map(line => indented(line.text())), haul: Haul.new(bare) }
+  Page { large, small: bare.map(line => indented(small_line(line))), haul: Haul.new(bare) }
 }

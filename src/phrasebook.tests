@@ -1,4 +1,5 @@
 // These tests try every line that the phrasebook can make.
+import ./sentence { small_line }
 import ./trap
 import ./typing
 import ./verse { Line, Spelling, Word, eel_line }
@@ -70,7 +71,7 @@ fn lines_about(theme: Theme) -> List<Line> {
   patterns(theme.couplets()).flat_map(boast => every_line(boast))
 }
 
-fn small_line(line: Line) -> Text { trap.let_through(line.bare()).text() }
+fn downstream(line: Line) -> Text { small_line(line.bare()) }
 
 fn spelled_out(boast: Pattern) -> Text {
   boast.slots.map(slot => options(slot).join("/") + slot.punctuation).join(" ")
@@ -90,7 +91,7 @@ test "every line comes out of the trap as the sentence that was meant" {
   meant = patterns(meanings(theme))
   expect boasts.size == meant.size
   for at, boast in boasts {
-    downstream = every_line(boast).map(small_line)
+    downstream = every_line(boast).map(downstream)
     expect Set.of(downstream) == Set.of(every_line(meant[at]).map(line => line.text()))
   }
 }
@@ -116,7 +117,7 @@ expect has_wrong_article("I am a eel.") and has_wrong_article("An duck")
 
 test "in both poems, a and an suit the word that follows" {
   lines = lines_about(each(Theme.all))
-  texts = lines.map(line => line.text()) + lines.map(small_line)
+  texts = lines.map(line => line.text()) + lines.map(downstream)
   expect texts.filter(text => has_wrong_article(text)) == []
 }
 
@@ -129,7 +130,7 @@ test "every line loses a word to the trap, and fits a terminal" {
 
 test "every line is the same to the trap when a reader types it" {
   for line in lines_about(each(Theme.all)) {
-    expect trap.let_through(typing.parse_line(line.text())).text() == small_line(line)
+    expect small_line(typing.parse_line(line.text())) == downstream(line)
     expect trap.hold_back([typing.parse_line(line.text())]).join(" ").lower_ascii()
       == trap.hold_back([line.bare()]).join(" ").lower_ascii()
   }

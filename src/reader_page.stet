@@ -4,15 +4,16 @@
 import ./draft { Draft }
 import ./layout
 import ./reading { pieces_in }
+import ./sentence { small_line }
 import ./trap { BareLine }
 
 const hanging_indent = "        "
 
 fn small_rows(line: BareLine) -> List<Text> {
-  claim result.flat_map(row => pieces_in(row)) == pieces_in(trap.let_through(line).text())
+  claim result.flat_map(row => pieces_in(row)) == pieces_in(small_line(line))
 
-  sentence = trap.let_through(line).text()
-  items = sentence.split(' ').map(item => copy item)
+  text = small_line(line)
+  items = text.split(' ').map(item => copy item)
   proof reading.parts_read_as_themselves(items)
   layout.wrapped(items, hanging_indent)
 }

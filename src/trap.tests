@@ -1,7 +1,6 @@
 import unicode
+import ./sentence { capitalized, downstream, small_line }
 import ./verse { eel_line }
-
-fn downstream(written: Str) -> Text { let_through(eel_line(written).bare()).text() }
 
 test "the spec's example" {
   written = "I certainly never miss my miserable provincial mud"
@@ -17,19 +16,6 @@ test "an apostrophe isn't a letter, and stays in its word" {
   expect downstream("I mustn't, won't go.") == "I won't go."
 }
 
-test "a small line starts with a capital, and a question stays one" {
-  expect downstream("Frankly, will you wave banners?") == "Will you wave?"
-  expect downstream("Will you wave banners!?") == "Will you wave?"
-  expect downstream("Will you wave banners?!") == "Will you wave?"
-}
-
-test "other marks around a question mark neither hide it nor stand in for it" {
-  others = ["", ",", ";", ":", ".", "!", "!!", "..."]
-  (before, after) = (each(others), each(others))
-  expect downstream("Will you wave banners{before}?{after}") == "Will you wave?"
-  expect downstream("You will wave banners{before}{after}") == "You will wave."
-}
-
 test "a word that's caught twice is in the haul twice" {
   expect hold_back([eel_line("Never go").bare(), eel_line("never, never stay").bare()])
     == ["Never", "never", "never"]
@@ -37,24 +23,7 @@ test "a word that's caught twice is in the haul twice" {
 
 test "words in any alphabet are measured by their letters, and not their bytes" {
   line = BareLine { words: ["прощай", "моё", "море", "10,000"], is_question: false }
-  expect let_through(line).text() == "Моё море." and hold_back([line]) == ["прощай", "10,000"]
-}
-
-test "a line gets no capital if that would make its first word long" {
-  (first, expected) = each(
-    ("ßeta", "ßeta mud."),
-    ("ßet", "Sset mud."),
-    ("ß'e-t", "Ss'e-t mud."),
-    ("ﬁne", "Fine mud."),
-    ("ǰack", "J\u{30c}ack mud."),
-    ("ևabc", "ևabc mud."),
-  )
-
-  expect SmallLine { words: [first, "mud"], is_question: false }.text() == expected
-}
-
-test "a line whose words are all caught is a ripple, even if it was a question" {
-  expect downstream(each("Farewell, minnows!", "Really?")) == "~"
+  expect small_line(line) == "Моё море." and hold_back([line]) == ["прощай", "10,000"]
 }
 
 // Counts the letters that a reader sees, without the trap's help. It doesn't suit Korean.
@@ -73,7 +42,7 @@ test "no long word is printed in a small line, and no short one in the haul" {
     if unicode.category(char).label is not "Lu" | "Ll" | "Lt" { continue }
     word = "{before}{char}{after}"
     line = BareLine { words: [word, "go"], is_question: false }
-    printed = let_through(line).text()
+    printed = small_line(line)
     expect printed.words().filter(each_word => letters_seen(each_word) >= 5) == []
     expect hold_back([line]).filter(caught => letters_seen(unicode.lower(caught)) <= 4) == []
 

@@ -1,7 +1,7 @@
 // A line of an eel's large poem. Each word is kept apart from its punctuation, so that the trap
 // measures only the word.
-import ./alphabet { capitalized }
 import ./reading { is_word, words_in }
+import ./sentence { capitalized }
 import ./trap { BareLine }
 
 // An eel's word is the letters A to Z, which may have apostrophes among them.
