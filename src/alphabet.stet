@@ -38,12 +38,15 @@ fn is_jamo(char: Char) -> Bool {
 
 // A Korean syllable is one grapheme. In other alphabets, a grapheme may hold several letters.
 fn share_syllable(before: Char, char: Char) -> Bool {
+  // is_jamo is only for speed. Two whole syllables never join, so most Korean needs no lookup.
   (is_jamo(before) or is_jamo(char))
     and unicode.script(char) == :hangul
     and unicode.script(before) == :hangul
     and unicode.grapheme_count("{before}{char}") == 1
 }
 
+// This stands apart for the prover. With the loop inside letter_count, it can't see that a call
+// returns for an eel's words, which the proofs of an eel's page need.
 fn composed_letter_count(word: Str) -> Int {
   var count = 0, before: Char = ' '
   for char in word.chars {

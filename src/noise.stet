@@ -42,6 +42,8 @@ pub fn cleaned(line: [u8]) -> Text {
     result == line.utf8_lossy()
   }
 
+  // The tests on these two lines are only for speed. They spare an ordinary line from being rebuilt
+  // twice, and one in ASCII from being searched for marks.
   text = if line.has(escape) { without_codes(line).utf8_lossy() } else { line.utf8_lossy() }
   if text.is_ascii() or not text.chars.any(is_direction_mark) { return text }
   Text.from_chars(text.chars.filter(char => not is_direction_mark(char)))
