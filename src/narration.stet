@@ -16,9 +16,15 @@ fn prose(text: Str) -> List<Text> {
   wrapping.at_spaces(text, F64(layout.width), word => F64(unicode.display_width(word)))
 }
 
-// Puts a blank line before each paragraph.
-fn passage(paragraphs: [List<Text>]) -> List<Text> {
-  paragraphs.flat_map(paragraph => [""] + paragraph)
+// Puts a blank line before each paragraph. It takes them, so that a long poem isn't copied.
+fn passage(take paragraphs: List<List<Text>>) -> List<Text> {
+  var lines = List<Text>()
+  for paragraph in take paragraphs {
+    lines.push("")
+    lines.append(paragraph)
+  }
+
+  lines
 }
 
 pub fn welcome(seed: Int) -> List<Text> {
@@ -59,14 +65,17 @@ fn downstream(
   haul: Haul,
   take ending: List<Text>,
 ) -> List<Text> {
-  [channel] + passage([heading, small_poem, haul_report(haul), ending, [name_prompt]])
+  passage([[channel], heading, small_poem, haul_report(haul), ending, [name_prompt]])
 }
 
-// The Enter that sent the verse has already left a blank line above this.
 pub fn eel_downstream(speaker: Eel, poems: Page) -> List<Text> {
   heading = prose("What {speaker.name} meant:")
   ending = prose("{speaker.name} swims on to the sea, a good deal lighter.")
-  downstream(heading, poems.small, poems.haul, ending)
+  var lines = downstream(heading, poems.small, poems.haul, ending)
+
+  // The Enter that sent the verse has already left the first blank line.
+  _ = lines.remove(0)
+  lines
 }
 
 // Sets a paragraph apart from the lines that the reader types above and below it.
@@ -86,7 +95,6 @@ pub fn taken_back(lines_left: Int) -> List<Text> {
   aside(["Taken back. {lines_left.with_noun("line")} left."])
 }
 
-// Typing send leaves no blank line, so this starts with its own.
 pub fn reader_downstream(verse: Draft) -> List<Text> {
   if verse.lines.is_empty() {
     return passage([["The eel applauds your brevity."], [name_prompt]])
@@ -94,7 +102,7 @@ pub fn reader_downstream(verse: Draft) -> List<Text> {
 
   small_poem = reader_page.small_poem(verse)
   ending = "The eel tells everyone that it taught you."
-  [""] + downstream(["What you meant:"], small_poem, Haul.new(verse.lines), [ending])
+  downstream(["What you meant:"], small_poem, Haul.new(verse.lines), [ending])
 }
 
 pub fn closing() -> List<Text> {
