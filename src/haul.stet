@@ -36,6 +36,11 @@ pub fn listed(words: [Text]) -> List<Text> {
 }
 
 pub fn Haul.new(lines: [BareLine]) -> Haul {
+  // The rows list exactly the long words of these lines, whoever wrote them.
+  spec caught = lines.flat_map(line => trap.long_words(line))
+  claim result.rows.flat_map(row => pieces_in(row))
+    == range_list(0, caught.size).flat_map(at => pieces_in(as_listed(caught, at)))
+
   words = trap.hold_back(lines)
   Haul { heading: "The day's haul, {words.size.with_noun("long word")}:", rows: listed(words) }
 }

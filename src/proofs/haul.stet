@@ -14,7 +14,12 @@ proof fn listed_in_order(items: [Text], words: [Text]) {
 // An eel's word still reads as itself when it's in lower case and has a comma after it.
 proof fn listing_reads_back(items: [Text], words: [Text]) {
   require items.size == words.size
-  require every at, item in items { item.bytes == as_listed(words, at) }
+  require every at, word in words {
+    if is_word(word) {
+      items[at].bytes
+        == word.bytes.lower_ascii() + if at + 1 < words.size { ",".bytes } else { "".bytes }
+    }
+  }
 
   claim if words.all(word => is_word(word)) {
     items.flat_map(item => words_in(item)) == words.map(word => word.bytes.lower_ascii())
