@@ -11,7 +11,8 @@ import ./reader_page
 const channel = "~~~~~~~~~~~~~~~~~~~~~~~~~~~~~~~~~<XXXXXXXX> ~  ~   ~    ~     ~      ~"
 const name_prompt = "The next eel clears its throat. Name it, or type quit."
 
-// Poems and hauls go by layout.wrapped instead, since the library claims nothing about its words.
+// Wraps a paragraph of narration. A haul or a reader's small line goes by layout.wrapped instead,
+// since the library's wrapping claims nothing about the words.
 fn prose(text: Str) -> List<Text> {
   wrapping.at_spaces(text, F64(layout.width), word => F64(unicode.display_width(word)))
 }

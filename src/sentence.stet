@@ -25,8 +25,8 @@ fn capital(letter: Char) -> Text {
   "{unicode.title_char(spelled[0])}" + spelled[1..].map(char => "{char}").join("")
 }
 
-// Joins a small line's words, and gives the first a capital unless that would make it long. One
-// that has to be spelled out adds letters, so "ßet" becomes "Sset", but "ßeta" stays as it is.
+// Joins a small line's words, and gives the first a capital unless that would make it long. A
+// capital that's spelled out adds letters, so "ßet" becomes "Sset", but "ßeta" stays as it is.
 fn joined_with_capital(words: [Text]) -> Text {
   require words.size > 0
   claim if words.all(word => is_word(word)) {

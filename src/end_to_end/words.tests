@@ -1,4 +1,6 @@
-// Where the words of a reader's verse begin and end, and how many letters they have.
+// Where the words of a reader's verse begin and end, and how many letters they have. The models
+// of both are in typing.tests and alphabet.tests, and reader_page.tests tries every kind of
+// apostrophe and hyphen.
 import server/scenarios
 import ../main { expect_transcript, session, with_program }
 
