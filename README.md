@@ -1,34 +1,69 @@
 # What the Eel Meant
 
+This is a comic poetry program for the terminal. You name an eel, and it delivers a pompous rhyming
+farewell. You press Enter, and a woven trap catches every word of five letters or more. What swims
+on is a small poem that says what the eel really felt.
+
 At Budj Bim, Gunditjmara families have guided eels through stone channels for thousands of years.
 The eels in this program believe the route was their own idea.
 
-Name one, and it delivers a rhyming farewell. Press Enter, and a woven trap catches every word of
-five letters or more. What swims on is what the eel really felt.
+## Meeting an eel
 
-| Slippy, Grand Vizier of the Damp Bit | What Slippy meant |
-|-|-|
-| I act nobly: big gestures, unparalleled poise. | I act big. |
-| I am hardly just some little tube making noise. | I am just some tube. |
-| The ridiculous rain never sang me a song; | The rain sang me a song. |
-| I certainly never sang back, being strong. | I sang back. |
-| They cut into old lava with wonderful care; | They cut into old lava with care. |
-| I just took a long nap, overseeing things there. | I just took a long nap. |
-| Wait for portraits depicting me, suitably framed; | Wait for me. |
-| I want glory, though never to come home ashamed. | I want to come home. |
+Build the program, and have an eel named Slippy send its verse down the channel:
 
-## Running it
+```sh
+stet build
+printf 'Slippy\n\n' | tmp/main --seed 7
+```
 
-    stet build
-    tmp/main                                    # type a name, press Enter, and repeat
-    printf 'Slippy\n\n' | tmp/main --seed 7     # the eel above
+Between its welcome and its closing lines, it prints this:
 
-Type `quit` or press Ctrl-D to stop. The same name and seed bring back the same eel. Without
-`--seed`, the program picks a seed and shows it.
+```text
+A Gunditjmara family is resetting a stone in the weir, to hold the water at
+just the right depth. Slippy assumes that they have come about the poetry.
+
+Slippy, Grand Vizier of the Damp Bit, bids you farewell:
+
+    I act nobly: big gestures, unparalleled poise.
+    I am hardly just some little tube making noise.
+    The ridiculous rain never sang me a song;
+    I certainly never sang back, being strong.
+    They cut into old lava with wonderful care;
+    I just took a long nap, overseeing things there.
+    Wait for portraits depicting me, suitably framed;
+    I want glory, though never to come home ashamed.
+
+Press Enter to send the verse down the channel.
+~~~~~~~~~~~~~~~~~~~~~~~~~~~~~~~~~<XXXXXXXX> ~  ~   ~    ~     ~      ~
+
+What Slippy meant:
+
+    I act big.
+    I am just some tube.
+    The rain sang me a song.
+    I sang back.
+    They cut into old lava with care.
+    I just took a long nap.
+    Wait for me.
+    I want to come home.
+
+The day's haul, 26 long words:
+
+    nobly, gestures, unparalleled, poise, hardly, little, making, noise,
+    ridiculous, never, certainly, never, being, strong, wonderful,
+    overseeing, things, there, portraits, depicting, suitably, framed,
+    glory, though, never, ashamed
+
+Slippy swims on to the sea, a good deal lighter.
+```
+
+To type the names yourself, run `tmp/main` alone. Type `quit` or press Ctrl-D to stop. The same name
+and seed bring back the same eel. Without `--seed`, the program picks a seed and shows it.
 
 Type `next` in place of a name, and an eel names itself: Algernon, if it can, or Beatrix, and so on
-to the likes of Beatrix Marshby-Finchley. It takes no name that you've met in this sitting, and
-repeats no couplet of the last ten eels. Its name and the seed bring it back, like any other eel.
+to the likes of Beatrix Marshby-Finchley. It takes no name that you've met in this sitting, which is
+one run of the program, and repeats no couplet of the last ten eels. Its name and the seed bring it
+back, like any other eel.
 
 ## Writing your own verse
 
@@ -56,99 +91,53 @@ stanzas. A verse can be any length, in any alphabet, and digits count as letters
 - Writing with no spaces is parted only at its punctuation.
 - Names that differ in an accent or a kind of apostrophe bring different eels.
 
-## What's checked
+## What's proved
 
-**Proved,** of any eel's poems and haul, as text. A word is a run of letters and apostrophes, and is
-compared without its capitals.
-- The large poem has the farewell's words, line for line.
-- Each line of the small poem is exactly its large line's words of four letters or fewer, in order.
-- The haul is exactly the other words, in order and with no capitals, and its heading counts them.
+`stet prove` shows that these rules hold for every input.
 
-**Proved,** of any name and seed:
-- A farewell is four whole couplets from src/couplets/, with one of the allowed words in each gap.
-  So the tests of those couplets, below, cover every eel.
-- One of the four is from the list about the channel, and the last is from the partings.
-- An eel depends on nothing but its name and the seed.
-- The same name brings the same scene, title and farewell.
+- An eel's large poem has its farewell's words. Each small line is exactly the short words of its
+  large line, in order, and the haul lists and counts all the rest. This is proved of the finished
+  rows of text, apart from their punctuation and the poems' capitals.
+- A farewell is four whole couplets from src/couplets/. One is about the channel, and the last is a
+  parting. An eel depends on nothing but its name and the seed.
+- An eel that names itself has a new name, repeats no couplet of the last ten eels, and takes the
+  earliest first name that allows both. It's the very eel that its name would bring.
+- In your own verse, each line with a word joins the end, and `undo` removes just the last. Once the
+  words have been found and their letters counted, exactly the short ones get through, and the haul
+  lists exactly the rest. Wrapping a small line changes only its spacing.
+- Dropping terminal codes and direction marks changes nothing in a line that has no Escape and no
+  such mark.
 
-**Proved,** of an eel that names itself:
-- It repeats no couplet of the last ten eels, even with other words in the gaps.
-- It never has the same name as an earlier eel of the sitting, however long ago that one came.
-- It takes the earliest first name in src/peerage.stet that meets both rules, if there is one.
-- It's the very eel that its name and the seed would bring.
+The proofs take Stet's `unicode.name_key` on trust for what counts as the same name. They don't rule
+out a crash, or a `next` that searches for ever.
 
-These proofs take Stet's `unicode.name_key` on trust for what counts as the same name. It's only
-tested that capitals, extra spaces, invisible characters and how an accent was typed make no
-difference, and that names which really differ are kept apart.
+## What's only tested
 
-**Proved,** of the steps that a reader's verse goes through:
-- Each line of verse that has a word joins the end, and an undo removes just the last such line.
-- Exactly the words of four letters or fewer get through each line, and the haul is exactly the
-  other words of the lines that were kept, both in order.
-- Wrapping a small line changes nothing but its spacing. The haul's rows have just its words, in
-  order and in lower case, with commas between them.
+`stet test --scripts` checks the rest, mostly against plain models and recorded sittings.
 
-A reader's small poem as a whole is only tested. The proofs leave out finding the words, counting
-their letters, joining those that get through into a sentence, and putting every line in the poem.
+- The conversation is only tested. That includes telling commands from names, matching names that
+  were typed differently, dropping codes and marks, remembering each eel, and printing the results.
+- So are finding the words of your own verse, counting their letters, and joining the short ones
+  into sentences and stanzas, as well as every poem's capitals and punctuation.
+- Metre (anapaestic tetrameter), rhyme, and "a" or "an" are tested in every line that the couplets
+  can make. The lists of stresses and rhymes are written by hand.
 
-**Proved,** of dropping terminal codes and direction marks: it changes nothing in a line that has no
-Escape and no direction mark. That it drops them from other lines is only tested.
-
-No proof covers the conversation: telling a command from a name or a line of verse, adding each eel
-that you meet to those remembered, and printing the results. The proofs also don't rule out a crash,
-or a `next` that searches for ever.
-
-**Checked as it's built:** a couplet has only words and the marks `, ; : . ! ?`, so a dash or a
-quotation mark is refused. The words in src/vocabulary.stet get the same check at run time.
-
-**Only tested:**
-- That an eel's poems and haul are printed, with the right capitals and punctuation, and that
-  nothing else is said but the narration. Generated sittings are compared with a plain model word
-  for word, and six with test/transcripts/ byte for byte.
-- That terminal codes and direction marks make no difference to a name, a command or a verse. They
-  are put between the characters of generated sittings.
-- Finding a reader's words, against a plain model, and counting their letters. Each kind of hyphen
-  and apostrophe is compared with the plain one, and Korean with Unicode's rules for a syllable.
-- That no long word is printed in a reader's small poem, and no short one in the haul, for every
-  letter that has a case. Seven sittings of stray keys and pasted text match test/transcripts/ byte for
-  byte.
-- Making a reader's small line of its words, with a capital and a last mark, and setting those lines
-  in stanzas. Also where rows break, and the commands. Generated sittings are compared with a model,
-  and seven with test/transcripts/ byte for byte.
-- That a farewell that's typed in gives that eel's small poem and haul: in whole sittings, and for
-  every line that the couplets can make.
-- That `next` finds a name at all, that the names start with Algernon to Florence and can be typed
-  back in, and that no two couplets can make the same line. Generated sittings are compared with a
-  model, two of 1,000 `next`s are searched for repeats, and six match test/transcripts/ byte for byte.
-- That a name and seed go on bringing the same eel as the program changes, by checksums of 2,000
-  plain names and 23 odd ones.
-- That a whole eel comes back after other eels, after a reader's verses and in another run.
-- The conversation and the exit codes, that the narration fits a terminal, and that no two lines of
-  a farewell end on the same word.
-- Metre (anapaestic tetrameter), rhyme, and "a" or "an", in every line that the couplets can make.
-  The lists of stresses and rhymes are written by hand.
-
-Grammar, rhyme and metre are promised only for the eels.
-
-**Only read:** the rest of the grammar, and how the families are shown. No Gunditjmara reader has
-seen the text. Tests hold the program's words to the copies below, so they can't change unnoticed,
-but no test can tell whether a copy was read with care.
-
-| To proofread | Read |
-|-|-|
-| The large poems | test/boasts/ |
-| The small poems | test/meanings/ |
-| The scenes with the families, and the eels' titles | test/scenes.txt |
-| The narration around them | test/transcripts/ |
+The rest of the eels' grammar, and how the families are shown, have only been proofread. No
+Gunditjmara reader has seen the text. The tests hold the program to the proofread copies, which are
+test/boasts/ for the large poems, test/meanings/ for the small ones, test/scenes.txt for the scenes
+and titles, and test/transcripts/ for the narration.
 
 ## Adding a couplet
 
 Write it in src/couplets/, where `sad/shy` means either word, and `$drab` means any word of that
-bank in src/vocabulary.stet. Put it at the same place in test/boasts/, with its banks spelled out,
-and read it with each choice. Put what it means in test/meanings/, and its new words in
-test/stresses.txt and test/rhymes.txt. New couplets change which eel a name brings, so the example
-above, test/transcripts/ and the checksums in
-test/session.sh and src/main.tests may need to change too. test/next.sh counts the couplets.
+bank in src/vocabulary.stet. It may have only words and the marks `, ; : . ! ?`, so a dash or a
+quotation mark stops the build. A bank's words get the same check as the program runs.
+
+Put it at the same place in test/boasts/, with its banks spelled out, and read it with each choice.
+Put what it means in test/meanings/, and its new words in test/stresses.txt and test/rhymes.txt.
+New couplets change which eel a name brings, so the example above, test/transcripts/ and the
+checksums in test/session.sh and src/end_to_end/names.tests may need to change too. test/next.sh
+counts the couplets.
 
 To reword a line and leave the rest of every eel alone, keep its number of words, its choices in
 their places and its last word. Each word uses up a random number, even where there's no choice.
